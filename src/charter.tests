@@ -1,4 +1,4 @@
-const four = Charter { servers: 4, window_length: 100 }
+import ./fixtures { four }
 
 test "a quorum is all the servers but those that may lie" {
   (servers, quorum) = each((4, 3), (5, 4), (6, 5), (7, 5), (10, 7))
