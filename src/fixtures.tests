@@ -1,7 +1,9 @@
 // What several modules' tests share. A test holds every key, so it can play any party.
+import ./ballot { Phase, Proposal, Report, Vote }
 import ./charter { Charter }
+import ./page { Page }
 import ./position { Position, Request, Stamp }
-import ./signing { Signed, SigningKey, issue_key }
+import ./signing { Cosigned, Signed, SigningKey, Tally, issue_key }
 
 pub const four = Charter { servers: 4, window_length: 100 }
 
@@ -18,4 +20,34 @@ pub fn position_at(time: Int, filing: Int) -> Signed<Position> {
   request = Request { filing, attempt: 1 }
   stamps = [1, 2, 3].map(server => stamp_by(server, request, time + server - 2))
   filer_key(filing).sign(Position.of(request, stamps))
+}
+
+// A page of window 0, on which each filing's time is its number.
+pub fn page_with(filings: [Int]) -> Page {
+  Page.of(filings.map(filing => position_at(filing, filing)))
+}
+
+pub fn votes_by(servers: [Int], vote: Vote) -> Cosigned<Vote> {
+  var tally = Tally<Vote>()
+  for server in servers[1..] { _ = tally.add(server_key(server).sign(vote)) }
+  tally.add(server_key(servers[0]).sign(vote))
+}
+
+pub fn certificate(phase: Phase, round: Int, page: Page) -> Cosigned<Vote> {
+  votes_by([2, 3, 4], Vote { phase, window: 0, round, page })
+}
+
+pub fn report_of(round: Int, filings: [Int], prepared: Cosigned<Vote>? = none) -> Report {
+  Report { window: 0, round, locked: page_with(filings), prepared }
+}
+
+// The reports are signed by servers 2, 3 and so on.
+pub fn proposal_of(round: Int, reports: [Report]) -> Proposal {
+  signed = List.filled_by(reports.size, i => server_key(i + 2).sign(reports[i]))
+  Proposal { window: 0, round, reports: signed }
+}
+
+// A valid proposal whose page is `page_with(filings)`.
+pub fn proposal_with(round: Int, filings: [Int]) -> Proposal {
+  proposal_of(round, List.filled(3, report_of(round, filings)))
 }

@@ -1,0 +1,59 @@
+// What servers say as they agree on a window's page, and how anyone can check it.
+//
+// A round has four steps, as in PBFT. Each server reports what it has locked, the leader proposes a
+// quorum of those reports, and the servers vote to prepare and then to commit the resulting page.
+import ./charter { Charter }
+import ./page { Page }
+import ./signing { Cosigned, Signed }
+
+pub type Phase = prepare | commit
+
+pub data Vote { phase: Phase, window: Int, round: Int, page: Page }
+
+// Whether a quorum cast this vote. A certificate for `:commit` decides its window.
+pub fn is_certificate(votes: Cosigned<Vote>, charter: Charter, window: Int, phase: Phase) -> Bool {
+  votes.statement.phase == phase
+    and votes.statement.window == window
+    and charter.is_quorum(votes.signers)
+}
+
+// A server makes one as it enters each round. Its first report closes the window.
+pub data Report {
+  window: Int,
+  round: Int,
+  locked: Page,
+  prepared: Cosigned<Vote>?,  // the certificate for the last page that it voted to commit
+}
+
+pub fn Report.is_valid(self, charter: Charter) -> Bool {
+  @round >= 1 and @locked.is_valid(charter, @window) and match @prepared {
+    some(votes) =>
+      is_certificate(votes, charter, @window, :prepare) and 1 <= votes.statement.round < @round
+    none => true
+  }
+}
+
+// This is 0 if nothing was prepared.
+pub fn Report.prepared_round(self) -> Int { @prepared?.statement.round else 0 }
+
+// A leader chooses only whose reports to use. Each server works out the page for itself.
+pub data Proposal { window: Int, round: Int, reports: List<Signed<Report>> }
+
+pub fn Proposal.is_valid(self, charter: Charter) -> Bool {
+  charter.is_quorum(@reports.map(report => report.signer)) and @reports.all(report => {
+    report.statement.window == @window
+      and report.statement.round == @round
+      and report.statement.is_valid(charter)
+  })
+}
+
+// The page that was prepared last, since some server may have seen it committed. If there's none,
+// it's everything that any of the reports has locked.
+pub fn Proposal.page(self) -> Page {
+  latest = @reports.max_by(report => report.statement.prepared_round())
+  if latest is some(report) and report.statement.prepared is some(votes) {
+    return votes.statement.page
+  }
+
+  Page.of(@reports.flat_map(report => report.statement.locked.positions.value))
+}
