@@ -50,10 +50,35 @@ pub fn Proposal.is_valid(self, charter: Charter) -> Bool {
 // The page that was prepared last, since some server may have seen it committed. If there's none,
 // it's everything that any of the reports has locked.
 pub fn Proposal.page(self) -> Page {
-  latest = @reports.max_by(report => report.statement.prepared_round())
-  if latest is some(report) and report.statement.prepared is some(votes) {
-    return votes.statement.page
+  claim @leads_to(result)
+
+  prepared = @reports.filter_map(report => report.statement.prepared)
+  if prepared.max_by(votes => votes.statement.round) is some(latest) {
+    return latest.statement.page
   }
 
   Page.of(@reports.flat_map(report => report.statement.locked.positions.value))
+}
+
+pub spec fn Proposal.leads_to(self, page: Page) -> Bool {
+  @is_fresh_page(page) or any report in @reports { @carries_over(report.statement, page) }
+}
+
+// Nothing was prepared, and the page has all that the reports locked and nothing else.
+pub spec fn Proposal.is_fresh_page(self, page: Page) -> Bool {
+  (every report in @reports {
+    report.statement.prepared is none and every position in report.statement.locked.positions {
+      page.has(position.statement.place())
+    }
+  })
+    and every position in page.positions {
+      any report in @reports { report.statement.locked.positions.has(position) }
+    }
+}
+
+// This report has the page as prepared, and no other has one from a later round.
+pub spec fn Proposal.carries_over(self, latest: Report, page: Page) -> Bool {
+  latest.prepared is some(votes) and votes.statement.page == page and every report in @reports {
+    if report.statement.prepared is some(other) { other.statement.round <= votes.statement.round }
+  }
 }

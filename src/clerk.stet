@@ -1,0 +1,126 @@
+// The rules for what one server may sign about one window. They know nothing of messages or timers,
+// so no delay, loss or timeout can make a server break them.
+import ./ballot { Proposal, Report, Vote, is_certificate }
+import ./charter { Charter }
+import ./page { Page, belongs_in }
+import ./position { Place, Position }
+import ./signing { Cosigned, Signed, SigningKey }
+
+pub type Clerk {
+  key: SigningKey,
+  pub readonly charter: Charter,
+  pub readonly window: Int,
+  pub readonly round: Int = 0,  // 0 while the window is open
+  locked: List<Signed<Position>> = [],
+  last_voted_round: Int = 0,
+  prepared: Cosigned<Vote>? = none,
+
+  // All that it has ever signed. A vote is kept as the proposal or certificate that led to it.
+  pub readonly acknowledged: ProofOnly<List<Place>> = proof_only([]),
+  pub readonly reports: ProofOnly<List<Report>> = proof_only([]),
+  pub readonly accepted: ProofOnly<List<Accepted>> = proof_only([]),
+  pub readonly committed: ProofOnly<List<Cosigned<Vote>>> = proof_only([]),
+}
+  // Every report has every place that it acknowledged, whichever was signed first.
+  claim every report in @reports {
+    every place in @acknowledged { report.locked.has(place) }
+  }
+  // It votes to prepare only what follows from a valid proposal, and only one page in a round.
+  claim every accepted in @accepted { accepted.is_justified(@charter, @window) }
+  claim every a in @accepted {
+    every b in @accepted {
+      if a.proposal.round == b.proposal.round { a.page == b.page }
+    }
+  }
+  // It votes to commit only what a quorum prepared, and its later reports never go back on that.
+  claim every votes in @committed { is_certificate(votes, @charter, @window, :prepare) }
+  claim every votes in @committed {
+    every report in @reports {
+      report.round <= votes.statement.round or report.prepared_round() >= votes.statement.round
+    }
+  }
+  // It forgets nothing that it signed.
+  claim every method {
+    (old @acknowledged).is_prefix_of(@acknowledged)
+      and (old @reports).is_prefix_of(@reports)
+      and (old @accepted).is_prefix_of(@accepted)
+      and (old @committed).is_prefix_of(@committed)
+  }
+  // The real fields sum up that history.
+  claim @round >= 0 and every report in @reports { 1 <= report.round <= @round }
+  claim every place in @acknowledged {
+    any position in @locked { position.statement.place() == place }
+  }
+  claim every accepted in @accepted { accepted.proposal.round <= @last_voted_round }
+  claim every votes in @committed {
+    @prepared is some(latest) and votes.statement.round <= latest.statement.round
+  }
+
+pub data Accepted { proposal: Proposal, page: Page }
+
+pub spec fn Accepted.is_justified(self, charter: Charter, window: Int) -> Bool {
+  @proposal.window == window and @proposal.is_valid(charter) and @proposal.leads_to(@page)
+}
+
+pub fn Clerk.new(key: SigningKey, charter: Charter, window: Int) -> Clerk {
+  Clerk { key, charter, window }
+}
+
+pub fn Clerk.is_open(self) -> Bool { @round == 0 }
+
+// Locks a position. The acknowledgment is a promise to report it.
+pub fn Clerk.acknowledge(edit self, position: Signed<Position>) -> Signed<Place>? {
+  claim (result is not none) == (@is_open() and belongs_in(position, @charter, @window))
+  claim if result is some(signed) { @acknowledged.has(signed.statement) }
+
+  if not @is_open() or not belongs_in(position, @charter, @window) { return none }
+  place = position.statement.place()
+  @locked.push(position)
+  @acknowledged = proof_only(@acknowledged + [place])
+  @key.sign(place)
+}
+
+// After this it acknowledges nothing, and casts no vote in an earlier round.
+pub fn Clerk.enter_round(edit self, round: Int) -> Signed<Report> {
+  require round > @round
+  claim @reports.has(result.statement)
+
+  report = Report { window: @window, round, locked: Page.of(@locked), prepared: @prepared }
+  @round = round
+  @reports = proof_only(@reports + [report])
+  @key.sign(report)
+}
+
+pub fn Clerk.vote_to_prepare(edit self, proposal: Proposal) -> Signed<Vote>? {
+  claim if result is some(signed) { @has_cast(signed.statement) }
+
+  if proposal.window != @window or proposal.round != @round { return none }
+  if @last_voted_round >= @round or not proposal.is_valid(@charter) { return none }
+  page = proposal.page()
+  @last_voted_round = @round
+  @accepted = proof_only(@accepted + [Accepted { proposal, page }])
+  @key.sign(Vote { phase: :prepare, window: @window, round: @round, page })
+}
+
+pub fn Clerk.vote_to_commit(edit self, votes: Cosigned<Vote>) -> Signed<Vote>? {
+  claim if result is some(signed) { @has_cast(signed.statement) }
+
+  if @is_open() or votes.statement.round != @round { return none }
+  if @prepared is some(latest) and latest.statement.round >= @round { return none }
+  if not is_certificate(votes, @charter, @window, :prepare) { return none }
+  @prepared = votes
+  @committed = proof_only(@committed + [votes])
+  @key.sign(Vote { ..votes.statement, phase: :commit })
+}
+
+pub spec fn Clerk.has_cast(self, vote: Vote) -> Bool {
+  if vote.window != @window { return false }
+  match vote.phase {
+    :prepare => any accepted in @accepted {
+      accepted.proposal.round == vote.round and accepted.page == vote.page
+    }
+    :commit => any votes in @committed {
+      votes.statement.round == vote.round and votes.statement.page == vote.page
+    }
+  }
+}
