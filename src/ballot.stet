@@ -33,9 +33,6 @@ pub fn Report.is_valid(self, charter: Charter) -> Bool {
   }
 }
 
-// This is 0 if nothing was prepared.
-pub fn Report.prepared_round(self) -> Int { @prepared?.statement.round else 0 }
-
 // A leader chooses only whose reports to use. Each server works out the page for itself.
 pub data Proposal { window: Int, round: Int, reports: List<Signed<Report>> }
 

@@ -36,7 +36,9 @@ pub type Clerk {
   claim every votes in @committed { is_certificate(votes, @charter, @window, :prepare) }
   claim every votes in @committed {
     every report in @reports {
-      report.round <= votes.statement.round or report.prepared_round() >= votes.statement.round
+      if report.round > votes.statement.round {
+        report.prepared is some(latest) and latest.statement.round >= votes.statement.round
+      }
     }
   }
   // It forgets nothing that it signed.
