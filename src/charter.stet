@@ -31,6 +31,11 @@ pub fn Charter.is_quorum(self, signers: [Party]) -> Bool {
 // Windows are numbered from 0.
 pub fn Charter.window_of(self, time: Int) -> Int { time.floor_div(@window_length) }
 
+// The lead passes to the next server with each window, and with each failed round.
+pub fn Charter.leader(self, window: Int, round: Int) -> Party {
+  :server((window + round - 1).floor_mod(@servers) + 1)
+}
+
 // Any two quorums share an honest server.
 pub proof fn quorums_overlap(charter: Charter, a: [Party], b: [Party], liars: [Party]) {
   require charter.is_quorum(a), charter.is_quorum(b), liars.size <= charter.max_liars()

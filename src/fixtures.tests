@@ -1,9 +1,10 @@
 // What several modules' tests share. A test holds every key, so it can play any party.
 import ./ballot { Phase, Proposal, Report, Vote }
 import ./charter { Charter }
+import ./message { Message, Outbox }
 import ./page { Page }
 import ./position { Position, Request, Stamp }
-import ./signing { Cosigned, Signed, SigningKey, Tally, issue_key }
+import ./signing { Cosigned, Party, Signed, SigningKey, Tally, issue_key }
 
 pub const four = Charter { servers: 4, window_length: 100 }
 
@@ -50,4 +51,10 @@ pub fn proposal_of(round: Int, reports: [Report]) -> Proposal {
 // A valid proposal whose page is `page_with(filings)`.
 pub fn proposal_with(round: Int, filings: [Int]) -> Proposal {
   proposal_of(round, List.filled(3, report_of(round, filings)))
+}
+
+// Empties the outbox, and returns what it had for one party.
+pub fn mail_for(party: Party, edit outbox: Outbox) -> List<Message> {
+  envelopes = replace(edit outbox.envelopes, [])
+  envelopes.filter(envelope => envelope.to == party).map(envelope => envelope.message)
 }

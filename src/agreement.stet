@@ -1,0 +1,106 @@
+// Keeps one server's work on one window moving: when to propose, to send again, and to give up on a
+// leader. What's safe to sign is left to the clerk.
+import ./ballot { Proposal, Report, Vote, is_certificate }
+import ./charter { Charter }
+import ./clerk { Clerk }
+import ./message { Message, Outbox }
+import ./position { Position }
+import ./signing { Cosigned, Party, Signed, SigningKey, Tally }
+
+// A heartbeat comes once in each round trip. A round takes up to five one-way trips from when a
+// quorum is known to be in it, and may start just before a heartbeat.
+const beats_for_first_round = 4
+
+pub type Agreement {
+  key: SigningKey,
+  clerk: Clerk,
+  latest_reports: Map<Party, Signed<Report>> = Map(),
+  votes: Tally<Vote> = Tally(),
+  sent_this_round: List<Message> = [],
+  beats_waited: Int = 0,
+}
+
+pub fn Agreement.new(key: SigningKey, charter: Charter, window: Int) -> Agreement {
+  Agreement { key, clerk: Clerk(key, charter, window) }
+}
+
+pub fn Agreement.on_lock(edit self, position: Signed<Position>, edit outbox: Outbox) {
+  acknowledgment = @clerk.acknowledge(position) else return
+  outbox.send(position.signer, :acknowledgment(acknowledgment))
+}
+
+pub fn Agreement.close(edit self, edit outbox: Outbox) {
+  if @clerk.is_open() { @enter_round(1, edit outbox) }
+}
+
+pub fn Agreement.on_report(edit self, report: Signed<Report>, edit outbox: Outbox) {
+  if not @is_news(report) or not report.statement.is_valid(@clerk.charter) { return }
+  @latest_reports[report.signer] = report
+  @catch_up(edit outbox)
+  @propose_if_leading(edit outbox)
+}
+
+pub fn Agreement.on_proposal(edit self, signed: Signed<Proposal>, edit outbox: Outbox) {
+  // These bring a server that's behind into the proposal's round.
+  for report in signed.statement.reports { @on_report(report, edit outbox) }
+  if signed.signer != @leader() { return }
+  vote = @clerk.vote_to_prepare(signed.statement) else return
+  @announce(:vote(vote), edit outbox)
+}
+
+// Returns the decision, if this vote completes one.
+pub fn Agreement.on_vote(edit self, vote: Signed<Vote>, edit outbox: Outbox) -> Cosigned<Vote>? {
+  if not @clerk.charter.is_server(vote.signer) { return none }
+  votes = @votes.add(vote)
+  if is_certificate(votes, @clerk.charter, @clerk.window, :commit) { return votes }
+  if @clerk.vote_to_commit(votes) is some(commit) { @announce(:vote(commit), edit outbox) }
+  none
+}
+
+pub fn Agreement.on_heartbeat(edit self, edit outbox: Outbox) {
+  // A round's time runs only once a quorum has reached it, or a lone server would race ahead.
+  arrived = @latest_reports.count((_, report) => report.statement.round >= @clerk.round)
+  if arrived >= @clerk.charter.quorum() { @beats_waited += 1 }
+
+  // Each round is given longer than the last, so one will be long enough for a lossy network.
+  if @beats_waited >= beats_for_first_round + @clerk.round - 1 {
+    @enter_round(@clerk.round + 1, edit outbox)
+  } else {
+    for message in @sent_this_round { outbox.send_to_servers(@clerk.charter, message) }
+  }
+}
+
+fn Agreement.leader(self) -> Party { @clerk.charter.leader(@clerk.window, @clerk.round) }
+
+fn Agreement.is_news(self, report: Signed<Report>) -> Bool {
+  known_round = @latest_reports.get(report.signer)?.statement.round else 0
+  @clerk.charter.is_server(report.signer)
+    and report.statement.window == @clerk.window
+    and report.statement.round > known_round
+}
+
+// Joins the latest round that an honest server is sure to have reached.
+fn Agreement.catch_up(edit self, edit outbox: Outbox) {
+  latest_first = @latest_reports.map((_, report) => report.statement.round).sorted().reversed()
+  round = latest_first.get(@clerk.charter.max_liars()) else return
+  if round > @clerk.round { @enter_round(round, edit outbox) }
+}
+
+fn Agreement.propose_if_leading(edit self, edit outbox: Outbox) {
+  if @leader() != @key.owner or @sent_this_round.any(sent => sent is :proposal(_)) { return }
+  reports = @latest_reports.values().filter(report => report.statement.round == @clerk.round)
+  if reports.size < @clerk.charter.quorum() { return }
+  proposal = Proposal { window: @clerk.window, round: @clerk.round, reports }
+  @announce(:proposal(@key.sign(proposal)), edit outbox)
+}
+
+fn Agreement.enter_round(edit self, round: Int, edit outbox: Outbox) {
+  @sent_this_round.clear()
+  @beats_waited = 0
+  @announce(:report(@clerk.enter_round(round)), edit outbox)
+}
+
+fn Agreement.announce(edit self, take message: Message, edit outbox: Outbox) {
+  outbox.send_to_servers(@clerk.charter, message)
+  @sent_this_round.push(message)
+}
