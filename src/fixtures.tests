@@ -58,3 +58,7 @@ pub fn mail_for(party: Party, edit outbox: Outbox) -> List<Message> {
   envelopes = replace(edit outbox.envelopes, [])
   envelopes.filter(envelope => envelope.to == party).map(envelope => envelope.message)
 }
+
+pub fn decision_of(window: Int, filings: [Int]) -> Cosigned<Vote> {
+  votes_by([2, 3, 4], Vote { phase: :commit, window, round: 1, page: page_with(filings) })
+}
