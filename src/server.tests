@@ -1,0 +1,47 @@
+import ./fixtures {
+  decision_of, filer_key, four, mail_for, position_at, report_of, server_key, stamp_by,
+}
+
+fn first_server() -> Server { Server(server_key(1), four, grace: 30) }
+
+fn Server.replies(edit self, to: Party, message: Message, clock: Int = 0) -> List<Message> {
+  var outbox = Outbox {}
+  @on_message(message, clock, edit outbox)
+  mail_for(to, edit outbox)
+}
+
+fn Server.sent_at(edit self, clock: Int) -> List<Message> {
+  var outbox = Outbox {}
+  @on_heartbeat(clock, edit outbox)
+  mail_for(:server(2), edit outbox)
+}
+
+test "a request is stamped with when its own filer was first heard" {
+  var server = first_server()
+  request = Request { filing: 1, attempt: 1 }
+  expect server.replies(:server(2), :request(server_key(2).sign(request)), 5).is_empty()
+  for clock in [10, 20] {
+    expect server.replies(:filer(1), :request(filer_key(1).sign(request)), clock)
+      == [:stamp(stamp_by(1, request, 10))]
+  }
+}
+
+test "a window takes locks until its grace period is over" {
+  var server = first_server()
+  expect server.sent_at(129).is_empty()
+  expect server.replies(:filer(7), :lock(position_at(7, 7))) is [:acknowledgment(_)]
+  expect server.sent_at(130) == [:report(server_key(1).sign(report_of(1, [7])))]
+  expect server.replies(:filer(8), :lock(position_at(99, 8))).is_empty()
+  expect server.replies(:filer(9), :lock(position_at(100, 9))) is [:acknowledgment(_)]
+}
+
+test "one heartbeat closes every window that's due" { expect first_server().sent_at(330).size == 3 }
+
+test "a decided window never reopens, and latecomers are sent its decision" {
+  var server = first_server()
+  decision = Message.decision(decision_of(0, [1]))
+  _ = server.replies(:server(2), decision)
+  expect server.replies(:filer(7), :lock(position_at(7, 7))) == [decision]
+  expect server.replies(:server(2), :report(server_key(2).sign(report_of(1, [])))) == [decision]
+  expect server.sent_at(130).is_empty()
+}
