@@ -1,0 +1,53 @@
+// Simulated time, and a network that delays, reorders and loses messages.
+import random { Rng }
+import ./message { Envelope }
+import ./signing { Party }
+
+pub type Delay = Int where it >= 1
+pub type Percent = Int where 0 <= it <= 100
+
+pub type Event = delivery(Envelope) | heartbeat(Party)
+
+// The serial number settles ties, so that a seed always gives the same run.
+type Scheduled { time: Int, serial: Int, event: Event }
+
+pub type Network {
+  max_delay: Delay,
+  loss: Percent,
+  rng: Rng,
+  pub readonly now: Int = 0,  // the true time, which no party can read
+  queue: Heap<Scheduled> = Heap(),
+  next_serial: Int = 0,
+}
+
+pub fn Network.new(max_delay: Delay, loss: Percent, rng: Rng) -> Network {
+  Network { max_delay, loss, rng }
+}
+
+pub fn Network.send(edit self, from: Party, take envelope: Envelope) {
+  if envelope.to == from {
+    @schedule(@now, :delivery(envelope))
+  } else if @rng.below(100) >= @loss {
+    @schedule(@now + @rng.between(1, @max_delay), :delivery(envelope))
+  }
+}
+
+// Heartbeats are just over a round trip apart.
+pub fn Network.schedule_heartbeat(edit self, party: Party) {
+  @schedule(@now + 2 * @max_delay + 1, :heartbeat(party))
+}
+
+pub fn Network.schedule(edit self, time: Int, take event: Event) {
+  @queue.push(Scheduled { time, serial: @next_serial, event }, is_sooner)
+  @next_serial += 1
+}
+
+// Moves time on to the next event, unless that's after the deadline.
+pub fn Network.next_event(edit self, deadline: Int) -> Event? {
+  if (try @queue.peek()).time > deadline { return none }
+  next = try @queue.pop(is_sooner)
+  @now = next.time
+  next.event
+}
+
+fn is_sooner(a: Scheduled, b: Scheduled) -> Bool { (a.time, a.serial) < (b.time, b.serial) }

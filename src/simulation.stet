@@ -1,0 +1,102 @@
+// Runs the servers and filers on the simulated network, until every filing is in every register.
+import random
+import ./charter { Charter }
+import ./filer { Filer }
+import ./message { Envelope, Outbox }
+import ./network { Delay, Network, Percent }
+import ./server { Server }
+import ./signing { Party, issue_key }
+
+pub data Scenario {
+  charter: Charter,
+  sent_at: List<Int>,        // when each filing is first sent
+  clock_offsets: List<Int>,  // how far ahead each server's clock is
+  grace: Int,
+  max_delay: Delay,
+  loss: Percent,
+  patience: Int,  // how long the run may go on after the last filing is sent
+  seed: Int,
+} where clock_offsets.size == charter.servers
+
+pub type Simulation {
+  pub readonly scenario: Scenario,
+  pub readonly network: Network,
+  pub readonly servers: List<Server>,
+  pub readonly filers: List<Filer>,
+  filers_waiting: Int,
+  windows_needed: Int = 0,  // enough to hold every place that's final so far
+}
+
+pub fn run(scenario: Scenario) -> Simulation {
+  var simulation = Simulation(scenario)
+  deadline = (scenario.sent_at.max() else 0) + scenario.patience
+  while not simulation.is_finished() and simulation.network.next_event(deadline) is some(event) {
+    match event {
+      :delivery(envelope) => simulation.deliver(envelope)
+      :heartbeat(party) => simulation.beat(party)
+    }
+  }
+
+  simulation
+}
+
+fn Simulation.new(scenario: Scenario) -> Simulation {
+  charter = scenario.charter
+  var network = Network(scenario.max_delay, scenario.loss, random.stream(scenario.seed, 1))
+  var servers = List<Server>(), filers = List<Filer>()
+  for number in 1..=charter.servers {
+    servers.push(Server(issue_key(:server(number)), charter, scenario.grace))
+    network.schedule(0, :heartbeat(:server(number)))
+  }
+
+  for index, time in scenario.sent_at {
+    filing = index + 1
+    filers.push(Filer(issue_key(:filer(filing)), charter, filing))
+    network.schedule(time, :heartbeat(:filer(filing)))
+  }
+
+  Simulation { scenario, network, servers, filers, filers_waiting: scenario.sent_at.size }
+}
+
+pub fn Simulation.is_finished(self) -> Bool {
+  @filers_waiting == 0 and @servers.all(server => server.register.decisions.size >= @windows_needed)
+}
+
+fn Simulation.clock(self, server: Int) -> Int { @network.now + @scenario.clock_offsets[server - 1] }
+
+fn Simulation.deliver(edit self, envelope: Envelope) {
+  var outbox = Outbox {}
+  match envelope.to {
+    :server(number) =>
+      @servers[number - 1].on_message(envelope.message, @clock(number), edit outbox)
+    :filer(filing) => {
+      edit filer = @filers[filing - 1]
+      if filer.final_place() is not none { return }
+      filer.on_message(envelope.message, edit outbox)
+      if filer.final_place() is some(place) {
+        @filers_waiting -= 1
+        @windows_needed = max(@windows_needed, @scenario.charter.window_of(place.time) + 1)
+      }
+    }
+  }
+
+  @post(envelope.to, outbox)
+}
+
+fn Simulation.beat(edit self, party: Party) {
+  var outbox = Outbox {}
+  match party {
+    :server(number) => @servers[number - 1].on_heartbeat(@clock(number), edit outbox)
+    :filer(filing) => {
+      if @filers[filing - 1].final_place() is not none { return }
+      @filers[filing - 1].ask(edit outbox)
+    }
+  }
+
+  @post(party, outbox)
+  @network.schedule_heartbeat(party)
+}
+
+fn Simulation.post(edit self, from: Party, take outbox: Outbox) {
+  for envelope in take outbox.envelopes { @network.send(from, envelope) }
+}
