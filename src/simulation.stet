@@ -1,5 +1,6 @@
 // Runs the servers and filers on the simulated network, until every filing is in every register.
 import random
+import ./audit { Auditor, Rule }
 import ./charter { Charter }
 import ./filer { Filer }
 import ./message { Envelope, Outbox }
@@ -23,6 +24,7 @@ pub type Simulation {
   pub readonly network: Network,
   pub readonly servers: List<Server>,
   pub readonly filers: List<Filer>,
+  auditor: Auditor,
   filers_waiting: Int,
   windows_needed: Int = 0,  // enough to hold every place that's final so far
 }
@@ -55,11 +57,22 @@ fn Simulation.new(scenario: Scenario) -> Simulation {
     network.schedule(time, :heartbeat(:filer(filing)))
   }
 
-  Simulation { scenario, network, servers, filers, filers_waiting: scenario.sent_at.size }
+  Simulation {
+    scenario,
+    network,
+    servers,
+    filers,
+    auditor: Auditor(charter),
+    filers_waiting: scenario.sent_at.size,
+  }
 }
 
 pub fn Simulation.is_finished(self) -> Bool {
   @filers_waiting == 0 and @servers.all(server => server.register.decisions.size >= @windows_needed)
+}
+
+pub fn Simulation.broken_rules(self) -> List<Rule> {
+  @auditor.broken_rules(@servers.map(server => server.register.places()))
 }
 
 fn Simulation.clock(self, server: Int) -> Int { @network.now + @scenario.clock_offsets[server - 1] }
@@ -98,5 +111,8 @@ fn Simulation.beat(edit self, party: Party) {
 }
 
 fn Simulation.post(edit self, from: Party, take outbox: Outbox) {
-  for envelope in take outbox.envelopes { @network.send(from, envelope) }
+  for envelope in take outbox.envelopes {
+    @auditor.overhear(envelope.message, is_honest: true)
+    @network.send(from, envelope)
+  }
 }

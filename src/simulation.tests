@@ -16,11 +16,7 @@ fn steady(sent_at: [Int]) -> Scenario {
 
 // Each window's (time, filing) pairs.
 fn Server.pages(self) -> List<List<(Int, Int)>> {
-  @register.decisions.map(votes => {
-    votes.statement.page.positions.map(
-      signed => (signed.statement.time, signed.statement.request.filing)
-    )
-  })
+  @register.places().map(page => page.map(place => (place.time, place.filing)))
 }
 
 test "filings go in the window of their time, and ties go by filing number" {
@@ -36,7 +32,9 @@ test "with skewed clocks, a filing gets the middle time" {
 }
 
 test "lost messages are sent again" {
-  expect run(Scenario { ..steady([10, 20, 150]), loss: 40, seed: each(1..=10) }).is_finished()
+  simulation = run(Scenario { ..steady([10, 20, 150]), loss: 40, seed: each(1..=10) })
+  expect simulation.is_finished()
+  expect simulation.broken_rules().is_empty()
 }
 
 test "a network that loses everything runs out the patience" {
