@@ -1,10 +1,13 @@
-// Runs the servers and filers on the simulated network, until every filing is in every register.
+// Runs the servers and filers on the simulated network, until every filing is in every honest
+// register.
 import random
 import ./audit { Auditor, Rule }
 import ./charter { Charter }
 import ./filer { Filer }
+import ./liar { Liar, Lie }
 import ./message { Envelope, Outbox }
 import ./network { Delay, Network, Percent }
+import ./register { Register }
 import ./server { Server }
 import ./signing { Party, issue_key }
 
@@ -16,13 +19,16 @@ pub data Scenario {
   max_delay: Delay,
   loss: Percent,
   patience: Int,  // how long the run may go on after the last filing is sent
+  liar: Int,      // a server's number
+  lie: Lie,
   seed: Int,
-} where clock_offsets.size == charter.servers
+} where clock_offsets.size == charter.servers, 1 <= liar <= charter.servers
 
 pub type Simulation {
   pub readonly scenario: Scenario,
   pub readonly network: Network,
-  pub readonly servers: List<Server>,
+  servers: List<Server>,
+  pub readonly liar: Liar,
   pub readonly filers: List<Filer>,
   auditor: Auditor,
   filers_waiting: Int,
@@ -57,10 +63,12 @@ fn Simulation.new(scenario: Scenario) -> Simulation {
     network.schedule(time, :heartbeat(:filer(filing)))
   }
 
+  liar = Liar(issue_key(:server(scenario.liar)), scenario.lie, random.stream(scenario.seed, 2))
   Simulation {
     scenario,
     network,
     servers,
+    liar,
     filers,
     auditor: Auditor(charter),
     filers_waiting: scenario.sent_at.size,
@@ -68,11 +76,26 @@ fn Simulation.new(scenario: Scenario) -> Simulation {
 }
 
 pub fn Simulation.is_finished(self) -> Bool {
-  @filers_waiting == 0 and @servers.all(server => server.register.decisions.size >= @windows_needed)
+  @filers_waiting == 0 and every i in 0..@servers.size {
+    not @is_honest(:server(i + 1)) or @servers[i].register.decisions.size >= @windows_needed
+  }
+}
+
+pub fn Simulation.is_honest(self, party: Party) -> Bool {
+  party != :server(@scenario.liar) or @scenario.lie is :honest
+}
+
+pub fn Simulation.honest_registers(self) -> List<Register> {
+  var registers = List<Register>()
+  for i, server in @servers {
+    if @is_honest(:server(i + 1)) { registers.push(server.register) }
+  }
+
+  registers
 }
 
 pub fn Simulation.broken_rules(self) -> List<Rule> {
-  @auditor.broken_rules(@servers.map(server => server.register.places()))
+  @auditor.broken_rules(@honest_registers().map(register => register.places()))
 }
 
 fn Simulation.clock(self, server: Int) -> Int { @network.now + @scenario.clock_offsets[server - 1] }
@@ -111,8 +134,10 @@ fn Simulation.beat(edit self, party: Party) {
 }
 
 fn Simulation.post(edit self, from: Party, take outbox: Outbox) {
+  is_honest = @is_honest(from)
+  if not is_honest { @liar.tamper(edit outbox) }
   for envelope in take outbox.envelopes {
-    @auditor.overhear(envelope.message, is_honest: true)
+    @auditor.overhear(envelope.message, is_honest)
     @network.send(from, envelope)
   }
 }

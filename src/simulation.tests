@@ -10,6 +10,8 @@ fn steady(sent_at: [Int]) -> Scenario {
     max_delay: 1,
     loss: 0,
     patience: 60_000,
+    liar: 1,
+    lie: :honest,
     seed: 1,
   }
 }
@@ -40,4 +42,71 @@ test "lost messages are sent again" {
 test "a network that loses everything runs out the patience" {
   simulation = run(Scenario { ..steady([10]), loss: 100, patience: 500 })
   expect not simulation.is_finished() and simulation.network.now == 510
+}
+
+test "no lie moves a filing, when the honest clocks agree" {
+  lie = each(Lie.all)
+  simulation = run(Scenario { ..steady([20, 10, 10]), lie, liar: each(1..=4) })
+  expect (simulation.liar.lies_told > 0) == (lie is not :honest)
+  for register in simulation.honest_registers() {
+    expect register.places()[0].map(place => (place.time, place.filing))
+      == [(11, 2), (11, 3), (21, 1)]
+  }
+}
+
+test "a false stamp can move a filing as far as an honest clock, and no further" {
+  (lie, time) = each((Lie.backdate, 11), (Lie.postdate, 51))
+  simulation = run(Scenario { ..steady([10]), clock_offsets: [20, 0, 40, 20], lie })
+  expect simulation.servers[1].pages() == [[(time, 1)]]
+}
+
+test "a leader that tampers with the queue is replaced" {
+  simulation = run(Scenario { ..steady([10, 20]), lie: each(:censor, :reorder, :silent) })
+  for register in simulation.honest_registers() {
+    expect register.decisions[0].statement.round == 2
+  }
+}
+
+// Short windows, and too little grace for the delays and clocks, so that filings come late.
+fn rough(seed: Int, lie: Lie) -> Scenario {
+  var rng = random.new(seed)
+  servers = rng.between(4, 7)
+  Scenario {
+    charter: Charter { servers, window_length: rng.between(50, 150) },
+    sent_at: List.filled_by(12, _ => rng.below(300)),
+    clock_offsets: List.filled_by(servers, _ => rng.below(60)),
+    grace: rng.between(20, 60),
+    max_delay: rng.between(1, 20),
+    loss: rng.below(55),
+    patience: 60_000,
+    liar: rng.between(1, servers),
+    lie,
+    seed,
+  }
+}
+
+test "on a rough network, every filing is entered once, where its filer was told" (
+  seed: Int,
+  lie: Lie,
+) {
+  simulation = run(rough(seed, lie))
+  expect simulation.is_finished()
+  expect simulation.broken_rules().is_empty()
+
+  told = simulation.filers.filter_map(filer => filer.final_place())
+  expect told.size == 12
+  for register in simulation.honest_registers() {
+    expect register.places().flat_map(page => page)
+      == told.sorted_by(place => (place.time, place.filing))
+  }
+}
+
+test "rough networks reach second attempts, entries with no receipt and third rounds" {
+  runs = List.filled_by(30, seed => run(rough(seed, :mixed)))
+  votes = runs.flat_map(
+    simulation => simulation.honest_registers()[0].decisions.map(decision => decision.statement)
+  )
+  expect votes.any(vote => vote.page.positions.any(signed => signed.statement.request.attempt > 1))
+  expect runs.any(simulation => simulation.filers.any(filer => filer.stage is :entered(_)))
+  expect votes.any(vote => vote.round >= 3)
 }
