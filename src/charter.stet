@@ -43,7 +43,7 @@ pub proof fn quorums_overlap(charter: Charter, a: [Party], b: [Party], liars: [P
 
   in_both = a.filter(party => b.has(party))
   only_in_a = a.filter(party => not b.has(party))
-  pigeonhole_in_range(only_in_a + b, party => number_of(party), 1, charter.servers + 1)
+  pigeonhole_in_range(only_in_a + b, party => party.number(), 1, charter.servers + 1)
   prove in_both.size + only_in_a.size == a.size
   someone_is_honest(in_both, liars)
 }
@@ -53,10 +53,4 @@ pub proof fn someone_is_honest(parties: [Party], liars: [Party]) {
   claim any party in parties { not liars.has(party) }
 
   if every party in parties { liars.has(party) } { pigeonhole(parties, party => party, liars) }
-}
-
-spec fn number_of(party: Party) -> Int {
-  match party {
-    :server(number) | :filer(number) => number
-  }
 }

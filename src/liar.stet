@@ -39,7 +39,7 @@ pub fn Liar.tamper(edit self, edit outbox: Outbox) {
   }
 }
 
-fn Liar.distort(edit self, lie: Lie, message: Message, to: Party) -> Message? {
+fn Liar.distort(edit self, lie: Lie, take message: Message, to: Party) -> Message? {
   match lie {
     :mixed => @distort(Lie.all[@rng.below(Lie.all.size)], message, to)
     :backdate => @misdate(message, -stamp_error)

@@ -4,8 +4,15 @@
 // Servers and filings are numbered from 1. Each filing has a filer of its own.
 pub type Party = server(Int) | filer(Int)
 
+pub fn Party.number(self) -> Int {
+  match self {
+    :server(number) | :filer(number) => number
+  }
+}
+
 pub type SigningKey { pub readonly owner: Party }
 
+// package.stet lets only the simulation call this, so no party can get another's key.
 pub fn issue_key(owner: Party) -> SigningKey { SigningKey { owner } }
 
 pub type Signed<T> { pub readonly signer: Party, pub readonly statement: T }

@@ -1,0 +1,104 @@
+// Describes a finished run: the register, the evidence for each position, and the audit.
+import unicode
+import ./audit { Rule }
+import ./ballot { Vote }
+import ./position { Position, Request, median_index }
+import ./signing { Cosigned, Party, Signed }
+import ./simulation { Simulation }
+
+pub fn describe(run: Simulation, broken_rules: [Rule]) -> Text {
+  "{setup(run)}\n{register(run)}{verdict(run, broken_rules)}"
+}
+
+fn setup(run: Simulation) -> Text {
+  scenario = run.scenario
+  charter = scenario.charter
+  clocks = List.filled_by(charter.servers, i => "S{i + 1} +{scenario.clock_offsets[i]}")
+  lies = run.liar.lies_told.with_noun("message", "messages")
+  liar = if scenario.lie is :honest {
+    "none"
+  } else {
+    "S{scenario.liar} {scenario.lie.text} ({lies} changed or withheld)"
+  }
+
+  "Servers  {charter.servers}, of which {charter.quorum()} make a quorum\n"
+    + "Clocks   {clocks.join(", ")} ms\n"
+    + "Windows  {charter.window_length} ms long, closed {scenario.grace} ms after they end\n"
+    + "Network  up to {scenario.max_delay} ms of delay, {scenario.loss}% loss, seed {scenario.seed}\n"
+    + "Liar     {liar}\n"
+}
+
+// Shows the honest register that has got furthest. The audit compares the others with it.
+fn register(run: Simulation) -> Text {
+  registers = run.honest_registers()
+  longest = registers.max_by(each => each.decisions.size) else panic("no server is honest")
+  var text = "", entered = 0
+  for decision in longest.decisions {
+    text.add(window_heading(run, decision))
+    positions = decision.statement.page.positions
+    text.add(if positions.is_empty() { "  no filings\n" } else { entries(run, positions, entered) })
+    text.add("\n")
+    entered += positions.size
+  }
+
+  text
+}
+
+fn window_heading(run: Simulation, decision: Cosigned<Vote>) -> Text {
+  charter = run.scenario.charter
+  Vote { window, round, .. } = decision.statement
+  start = window * charter.window_length
+  "Window {window}, {start} to {start + charter.window_length - 1} ms: agreed by "
+    + "{names(decision.signers)} in round {round}, led by {name(charter.leader(window, round))}\n"
+}
+
+fn entries(run: Simulation, positions: [Signed<Position>], entered_before: Int) -> Text {
+  var rows: List<List<Text>> = [
+    ["#", "filing", "sent", "attempt", "time", "stamps [median]", "acknowledged by"],
+  ]
+  for i, signed in positions {
+    Request { filing, attempt } = signed.statement.request
+    rows.push([
+      "{entered_before + i + 1}",
+      name(:filer(filing)),
+      "{run.scenario.sent_at[filing - 1]}",
+      "{attempt}",
+      "{signed.statement.time}",
+      stamps(signed.statement),
+      if run.filers[filing - 1].stage is :acknowledged(receipt) {
+        names(receipt.signers)
+      } else {
+        "no receipt"
+      },
+    ])
+  }
+
+  table = unicode.format_table(rows, [:right, :left, :right, :right, :right])
+  table.lines().map(line => "  {line}\n").join("")
+}
+
+fn stamps(position: Position) -> Text {
+  var cells = position.stamps.map(stamp => "{name(stamp.signer)}={stamp.statement.time}")
+  middle = median_index(cells.size)
+  cells[middle] = "[{cells[middle]}]"
+  cells.join(" ")
+}
+
+fn verdict(run: Simulation, broken_rules: [Rule]) -> Text {
+  var text = "Audit\n"
+  for rule in Rule.all { text.add(audit_line(rule.text, not broken_rules.has(rule))) }
+  text + audit_line("Every filing was settled before the run ended", run.is_finished())
+}
+
+fn audit_line(rule: Str, holds: Bool) -> Text { "  {if holds { "yes" } else { "NO " }}  {rule}\n" }
+
+fn names(parties: [Party]) -> Text {
+  parties.sorted_by(party => party.number()).map(party => name(party)).join(" ")
+}
+
+fn name(party: Party) -> Text {
+  match party {
+    :server(number) => "S{number}"
+    :filer(filing) => "F{filing}"
+  }
+}
