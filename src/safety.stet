@@ -71,7 +71,10 @@ pub proof fn acknowledged_filing_is_kept(
   decision: Cosigned<Vote>,
 ) {
   require world.is_possible(), world.is_receipt(receipt), world.is_decision(decision)
-  claim decision.statement.page.has(receipt.statement)
+  claim any position in decision.statement.page.positions {
+    position.statement.request.filing == receipt.statement.filing
+      and position.statement.time == receipt.statement.time
+  }
 
   // An honest server both acknowledged it and made one of the reports that the page came from.
   origin = world.origin_of(world.prepared_for(decision))
