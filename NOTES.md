@@ -15,4 +15,19 @@
 3. No server, not even the leader, can move my filing to a position that I didn't sign.
 4. A closed window never changes, and every honest server has the same page for it.
 5. The register is in order of time, and equal times are in order of filing number.
-6. One lying server can't keep my filing out of the register, or get it entered twice.
+6. My filing is never entered twice. One lying server can't keep it out, so long as the grace period
+   covers the clocks' skew and the network's delay.
+
+## Other rules
+- Random filings are numbered in the order that they're sent.
+- Each clock runs ahead of the true time by a fixed amount, from 0 to `--skew`. The "sent" column is
+  in true time, and is for the first attempt.
+- A server that's asked twice for the same attempt's stamp gives the same time.
+- A filing that reached too few servers for a receipt may still be on its page. It's then shown with
+  "no receipt", as is one whose acknowledgments were lost.
+- Servers look at their clocks once in each round trip, so a window may close that much late. A
+  server also closes it early if more servers than could be lying have already done so.
+- Empty windows are agreed on and printed too, so the register has no gaps.
+- A run ends when every honest server's register has every filing. It gives up `--patience` after
+  the last filing is sent, which by default is 20 × (window + grace + skew + 100 × delay). Heavy
+  loss or too little grace can cause that, and what was agreed so far is still printed.
