@@ -41,7 +41,7 @@ Some more to try:
     tmp/main                                  # ten filings, and a liar with every trick
     tmp/main --lie reorder                    # a leader tries to reverse the queue, and is replaced
     tmp/main 10 10 10 --skew 0 --delay 1      # equal times go by filing number
-    tmp/main --window 100 --grace 0           # late filings have to try again
+    tmp/main --window 100 --grace 0 --seed 3  # late filings have to try again
     tmp/main --servers 7 --loss 30 --seed 2   # a larger network that loses messages
     tmp/main --help
 
