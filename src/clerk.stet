@@ -53,7 +53,14 @@ pub type Clerk {
   claim every place in @acknowledged {
     any position in @locked { position.statement.place() == place }
   }
+  claim every position in @locked { belongs_in(position, @charter, @window) }
   claim every accepted in @accepted { accepted.proposal.round <= @last_voted_round }
+  claim @last_voted_round <= @round
+  claim @last_voted_round == 0
+    or any accepted in @accepted { accepted.proposal.round == @last_voted_round }
+  claim if @prepared is some(latest) {
+    @committed.has(latest) and 1 <= latest.statement.round <= @round
+  }
   claim every votes in @committed {
     @prepared is some(latest) and votes.statement.round <= latest.statement.round
   }
@@ -73,7 +80,9 @@ pub fn Clerk.is_open(self) -> Bool { @round == 0 }
 // Locks a position. The acknowledgment is a promise to report it.
 pub fn Clerk.acknowledge(edit self, position: Signed<Position>) -> Signed<Place>? {
   claim (result is not none) == (@is_open() and belongs_in(position, @charter, @window))
-  claim if result is some(signed) { @acknowledged.has(signed.statement) }
+  claim if result is some(signed) {
+    signed.statement == position.statement.place() and @acknowledged.has(signed.statement)
+  }
 
   if not @is_open() or not belongs_in(position, @charter, @window) { return none }
   place = position.statement.place()
@@ -87,6 +96,10 @@ pub fn Clerk.enter_round(edit self, round: Int) -> Signed<Report> {
   require round > @round
   claim @reports.has(result.statement)
 
+  // Its reports are valid, so other servers never have cause to ignore them.
+  claim @round == round and result.statement.round == round and result.statement.window == @window
+  claim result.statement.is_valid(@charter)
+
   report = Report { window: @window, round, locked: Page.of(@locked), prepared: @prepared }
   @round = round
   @reports = proof_only(@reports + [report])
@@ -94,7 +107,19 @@ pub fn Clerk.enter_round(edit self, round: Int) -> Signed<Report> {
 }
 
 pub fn Clerk.vote_to_prepare(edit self, proposal: Proposal) -> Signed<Vote>? {
-  claim if result is some(signed) { @has_cast(signed.statement) }
+  // The first valid proposal of the current round always gets a vote, and no other does.
+  claim (result is not none)
+    == (proposal.window == @window
+      and proposal.round == @round
+      and proposal.is_valid(@charter)
+      and every accepted in old @accepted { accepted.proposal.round != @round })
+  claim if result is some(signed) {
+    vote = signed.statement
+    vote.phase is :prepare
+      and vote.round == @round
+      and proposal.leads_to(vote.page)
+      and @has_cast(vote)
+  }
 
   if proposal.window != @window or proposal.round != @round { return none }
   if @last_voted_round >= @round or not proposal.is_valid(@charter) { return none }
@@ -105,7 +130,15 @@ pub fn Clerk.vote_to_prepare(edit self, proposal: Proposal) -> Signed<Vote>? {
 }
 
 pub fn Clerk.vote_to_commit(edit self, votes: Cosigned<Vote>) -> Signed<Vote>? {
-  claim if result is some(signed) { @has_cast(signed.statement) }
+  // The first certificate of the current round always gets a vote, and no other does.
+  claim (result is not none)
+    == (not @is_open()
+      and votes.statement.round == @round
+      and is_certificate(votes, @charter, @window, :prepare)
+      and every earlier in old @committed { earlier.statement.round != @round })
+  claim if result is some(signed) {
+    signed.statement == Vote { ..votes.statement, phase: :commit } and @has_cast(signed.statement)
+  }
 
   if @is_open() or votes.statement.round != @round { return none }
   if @prepared is some(latest) and latest.statement.round >= @round { return none }

@@ -5,7 +5,7 @@ import ./position { Place }
 import ./signing { Cosigned }
 
 pub type Register {
-  charter: Charter,
+  pub readonly charter: Charter,
   pub readonly decisions: List<Cosigned<Vote>> = [],  // by window, with no gaps
   waiting: Map<Int, Cosigned<Vote>> = Map(),  // those that came ahead of an earlier window's
 }
@@ -14,6 +14,8 @@ pub type Register {
   claim every window, votes in @waiting { is_certificate(votes, @charter, window, :commit) }
   // A page in the register is never changed or removed.
   claim every method { (old @decisions).is_prefix_of(@decisions) }
+  // A decision waits only while an earlier window has none.
+  claim every window, _ in @waiting { window < 0 or window > @decisions.size }
 
 pub fn Register.new(charter: Charter) -> Register { Register { charter } }
 
@@ -28,11 +30,30 @@ pub fn Register.places(self) -> List<List<Place>> {
 
 // Returns false if the votes decide nothing, or their window is already decided.
 pub fn Register.record(edit self, votes: Cosigned<Vote>) -> Bool {
+  // The first decision of a window is always kept, and every other window is left as it was.
+  claim result
+    == ((old self).decision_for(votes.statement.window) is none
+      and is_certificate(votes, @charter, votes.statement.window, :commit))
+  claim if result { @decision_for(votes.statement.window) == votes }
+  claim every window: Int {
+    (result and window == votes.statement.window)
+      or @decision_for(window) == (old self).decision_for(window)
+  }
+
   window = votes.statement.window
   if @decision_for(window) is not none { return false }
   if not is_certificate(votes, @charter, window, :commit) { return false }
 
   @waiting[window] = votes
-  while @waiting.swap_remove(@decisions.size) is some(next) { @decisions.push(next) }
+  while @waiting.swap_remove(@decisions.size) is some(next) {
+    invariant every other, _ in @waiting { other < 0 or other >= @decisions.size }
+    invariant every other: Int {
+      (@decisions.get(other) else @waiting.get(other))
+        == if other == window { some(votes) } else { (old self).decision_for(other) }
+    }
+
+    @decisions.push(next)
+  }
+
   true
 }
