@@ -33,7 +33,11 @@ pub fn Charter.window_of(self, time: Int) -> Int { time.floor_div(@window_length
 
 // The lead passes to the next server with each window, and with each failed round.
 pub fn Charter.leader(self, window: Int, round: Int) -> Party {
-  :server((window + round - 1).floor_mod(@servers) + 1)
+  claim @is_server(result)
+
+  // A liar can name any window, so the sum may not fit an Int.
+  turn = i128(window) + round - 1
+  :server(Int(turn.floor_mod(@servers)) + 1)
 }
 
 // Any two quorums share an honest server.

@@ -41,6 +41,9 @@ pub fn Filer.ask(self, edit outbox: Outbox) {
 }
 
 pub fn Filer.on_message(edit self, message: Message, edit outbox: Outbox) {
+  // A liar can't crash it, whatever it sends.
+  claim never panics except [next_attempt]
+
   match message {
     :stamp(stamp) => @on_stamp(stamp, edit outbox)
     :acknowledgment(acknowledgment) => @on_acknowledgment(acknowledgment)
@@ -76,8 +79,11 @@ fn Filer.on_decision(edit self, votes: Cosigned<Vote>, edit outbox: Outbox) {
   if votes.statement.page.has(place) {
     @stage = :entered(place)
   } else {
-    @request.attempt += 1
+    @request = next_attempt(@request)
     @stage = :gathering([])
     @ask(edit outbox)
   }
 }
+
+// Only a quorum's decision starts a new attempt, so a liar can't make the count overflow.
+fn next_attempt(request: Request) -> Request { Request { ..request, attempt: request.attempt + 1 } }

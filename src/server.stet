@@ -23,6 +23,9 @@ pub fn Server.new(key: SigningKey, charter: Charter, grace: Int) -> Server {
 }
 
 pub fn Server.on_message(edit self, message: Message, clock: Int, edit outbox: Outbox) {
+  // A liar can't crash it, whatever it sends.
+  claim never panics
+
   // No message changes a page that's in the register.
   claim (old @register.decisions).is_prefix_of(@register.decisions)
 

@@ -1,3 +1,4 @@
+import ./ballot { Proposal, Report }
 import ./fixtures {
   decision_of, filer_key, four, mail_for, position_at, report_of, server_key, stamp_by,
 }
@@ -44,4 +45,15 @@ test "a decided window never reopens, and latecomers are sent its decision" {
   expect server.replies(:filer(7), :lock(position_at(7, 7))) == [decision]
   expect server.replies(:server(2), :report(server_key(2).sign(report_of(1, [])))) == [decision]
   expect server.sent_at(130).is_empty()
+}
+
+test "a report or a proposal for an absurd window does no harm" {
+  var server = first_server()
+  window = each(Int.min_value(), -1, Int.max_value())
+  message: Message = each(
+    :report(server_key(2).sign(Report { ..report_of(1, []), window })),
+    :proposal(server_key(2).sign(Proposal { window, round: 1, reports: [] })),
+  )
+  expect server.replies(:server(2), message).is_empty()
+  expect server.sent_at(130) == [:report(server_key(1).sign(report_of(1, [])))]
 }
