@@ -2,7 +2,8 @@
 // that a mistake in one of those can't hide itself here.
 import ./charter { Charter }
 import ./message { Message }
-import ./position { Place }
+import ./position { Place, Position, Request }
+import ./register { Register }
 import ./signing { Party }
 
 pub table Rule | text: Str {
@@ -14,13 +15,22 @@ pub table Rule | text: Str {
   entered_once | "No filing is entered twice"
 }
 
-// One server's register, as the places in each window.
-pub type Pages = List<List<Place>>
+// A line of a register, without its evidence.
+data Entry { request: Request, time: Int }
+
+fn Entry.of(position: Position) -> Entry {
+  Entry { request: position.request, time: position.time }
+}
+
+fn Entry.place(self) -> Place { Place { time: @time, filing: @request.filing } }
+
+// One server's register, as the entries in each window.
+type Pages = List<List<Entry>>
 
 pub type Auditor {
   charter: Charter,
-  honest_times: Map<Int, Set<Int>> = Map(),  // by filing
-  asked_for: Set<Place> = Set(),
+  honest_times: Map<Request, Set<Int>> = Map(),
+  asked_for: Set<Entry> = Set(),
   acknowledged_by: Map<Place, Set<Party>> = Map(),
 }
 
@@ -30,39 +40,50 @@ pub fn Auditor.new(charter: Charter) -> Auditor { Auditor { charter } }
 pub fn Auditor.overhear(edit self, message: Message, is_honest: Bool) {
   match message {
     :stamp(stamp) if is_honest =>
-      @honest_times.get_or_insert(stamp.statement.request.filing, Set()).add(stamp.statement.time)
-    :lock(position) if is_honest => @asked_for.add(position.statement.place())
+      @honest_times.get_or_insert(stamp.statement.request, Set()).add(stamp.statement.time)
+    :lock(position) if is_honest => @asked_for.add(Entry.of(position.statement))
     :acknowledgment(signed) =>
       @acknowledged_by.get_or_insert(signed.statement, Set()).add(signed.signer)
     else => {}
   }
 }
 
-pub fn Auditor.broken_rules(self, honest_registers: [Pages]) -> List<Rule> {
-  longest = honest_registers.max_by(pages => pages.size) else return []
-  Rule.all.filter(rule => honest_registers.any(pages => not @holds(rule, pages, longest)))
+pub fn Auditor.broken_rules(self, honest_registers: [Register]) -> List<Rule> {
+  @broken_in(honest_registers.map(register => pages_of(register)))
+}
+
+fn pages_of(register: Register) -> Pages {
+  register.decisions.map(votes => {
+    votes.statement.page.positions.map(signed => Entry.of(signed.statement))
+  })
+}
+
+fn Auditor.broken_in(self, registers: [Pages]) -> List<Rule> {
+  longest = registers.max_by(pages => pages.size) else panic("no server is honest")
+  Rule.all.filter(rule => registers.any(pages => not @holds(rule, pages, longest)))
 }
 
 fn Auditor.holds(self, rule: Rule, pages: Pages, longest: Pages) -> Bool {
-  places = pages.flat_map(page => page)
+  entries = pages.flat_map(page => page)
   match rule {
-    :fair_time => places.all(place => @is_fair(place))
-    :not_moved => places.all(place => @asked_for.has(place))
+    :fair_time => entries.all(entry => @is_fair(entry))
+    :not_moved => entries.all(entry => @asked_for.has(entry))
     :not_left_out => @has_all_acknowledged(pages)
     :same_pages => pages == longest[..pages.size]
-    :in_order => places.map(place => (place.time, place.filing)).is_sorted()
-    :entered_once => Set.of(places.map(place => place.filing)).size == places.size
+    :in_order => entries.map(entry => (entry.time, entry.request.filing)).is_sorted()
+    :entered_once => Set.of(entries.map(entry => entry.request.filing)).size == entries.size
   }
 }
 
-fn Auditor.is_fair(self, place: Place) -> Bool {
-  times = @honest_times.get(place.filing) else return false
-  times.any(time => time <= place.time) and times.any(time => time >= place.time)
+// Only this attempt's stamps count, or a late filing could keep an earlier attempt's priority.
+fn Auditor.is_fair(self, entry: Entry) -> Bool {
+  times = @honest_times.get(entry.request) else return false
+  times.any(time => time <= entry.time) and times.any(time => time >= entry.time)
 }
 
 // A window that isn't decided yet has left nothing out.
 fn Auditor.has_all_acknowledged(self, pages: Pages) -> Bool {
-  windows = pages.map(page => Set.of(page))
+  windows = pages.map(page => Set.of(page.map(entry => entry.place())))
   @acknowledged_by.all((place, servers) => {
     entered = windows.get(place.time.floor_div(@charter.window_length)) else return true
     servers.size < @charter.quorum() or entered.has(place)

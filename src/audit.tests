@@ -1,8 +1,7 @@
-import ./fixtures { four, position_at, server_key, stamp_by }
-import ./position { Request }
+import ./fixtures { filer_key, four, position_at, server_key, stamp_by }
 
-const first = Place { time: 10, filing: 1 }
-const second = Place { time: 10, filing: 2 }
+const first = Entry { request: Request { filing: 1, attempt: 1 }, time: 10 }
+const second = Entry { request: Request { filing: 2, attempt: 1 }, time: 10 }
 
 // Both filings were stamped from 9 to 11, and a quorum acknowledged only the first.
 fn broken_by(registers: [Pages]) -> List<Rule> {
@@ -13,11 +12,11 @@ fn broken_by(registers: [Pages]) -> List<Rule> {
   }
 
   auditor.overhear(:stamp(stamp_by(4, Request { filing: 2, attempt: 1 }, 99)), is_honest: false)
-  for (server, place) in [(1, first), (2, first), (3, first), (1, second), (2, second)] {
-    auditor.overhear(:acknowledgment(server_key(server).sign(place)), is_honest: true)
+  for (server, entry) in [(1, first), (2, first), (3, first), (1, second), (2, second)] {
+    auditor.overhear(:acknowledgment(server_key(server).sign(entry.place())), is_honest: true)
   }
 
-  auditor.broken_rules(registers)
+  auditor.broken_in(registers)
 }
 
 test "a fair register passes, and so does one that's behind" {
@@ -26,12 +25,40 @@ test "a fair register passes, and so does one that's behind" {
 }
 
 test "each rule's breach is noticed" {
-  expect broken_by([[[first, Place { ..second, time: 12 }]]]) == [:fair_time, :not_moved]
-  expect broken_by([[[Place { ..second, time: 8 }, first]]]) == [:fair_time, :not_moved]
-  expect broken_by([[[first, Place { ..second, time: 11 }]]]) == [:not_moved]
+  expect broken_by([[[first, Entry { ..second, time: 12 }]]]) == [:fair_time, :not_moved]
+  expect broken_by([[[Entry { ..second, time: 8 }, first]]]) == [:fair_time, :not_moved]
+  expect broken_by([[[first, Entry { ..second, time: 11 }]]]) == [:not_moved]
+  expect broken_by([[[first, Entry { ..second, request: Request { filing: 3, attempt: 1 } }]]])
+    == [:fair_time, :not_moved]
   expect broken_by([[[second]]]) == [:not_left_out]
   expect broken_by([[[], [first]]]) == [:not_left_out]
   expect broken_by([[[first]], [[first, second]]]) == [:same_pages]
   expect broken_by([[[second, first]]]) == [:in_order]
   expect broken_by([[[first, first]]]) == [:entered_once]
+}
+
+test "a time is judged by the stamps of its own attempt" {
+  retry = Request { filing: 1, attempt: 2 }
+  var auditor = Auditor(four)
+  for (request, time) in [(first.request, 10), (retry, 50), (retry, 60), (first.request, 90)] {
+    auditor.overhear(:stamp(stamp_by(1, request, time)), is_honest: true)
+  }
+
+  (time, is_fair) = each((10, false), (49, false), (50, true), (60, true), (61, false))
+  position = Position { request: retry, time, stamps: [] }
+  auditor.overhear(:lock(filer_key(1).sign(position)), is_honest: true)
+  broken = auditor.broken_in([[[Entry { request: retry, time }]]])
+  expect broken == Rule.all.filter(rule => rule is :fair_time and not is_fair)
+}
+
+test "a filing that's entered at two of its attempts is entered twice" {
+  var auditor = Auditor(four)
+  entries = [first, Entry { request: Request { filing: 1, attempt: 2 }, time: 110 }]
+  for Entry { request, time } in entries {
+    position = Position { request, time, stamps: [] }
+    auditor.overhear(:stamp(stamp_by(1, request, time)), is_honest: true)
+    auditor.overhear(:lock(filer_key(1).sign(position)), is_honest: true)
+  }
+
+  expect auditor.broken_in([[[entries[0]], [entries[1]]]]) == [:entered_once]
 }

@@ -1,7 +1,6 @@
 // One server's copy of the register: each window's page, with the votes that decided it.
 import ./ballot { Vote, is_certificate }
 import ./charter { Charter }
-import ./position { Place }
 import ./signing { Cosigned }
 
 pub type Register {
@@ -21,11 +20,6 @@ pub fn Register.new(charter: Charter) -> Register { Register { charter } }
 
 pub fn Register.decision_for(self, window: Int) -> read Cosigned<Vote>? {
   @decisions.get(window) else @waiting.get(window)
-}
-
-// The places in each window, without their evidence.
-pub fn Register.places(self) -> List<List<Place>> {
-  @decisions.map(votes => votes.statement.page.positions.map(signed => signed.statement.place()))
 }
 
 // Returns false if the votes decide nothing, or their window is already decided.

@@ -94,9 +94,7 @@ pub fn Simulation.honest_registers(self) -> List<Register> {
   registers
 }
 
-pub fn Simulation.broken_rules(self) -> List<Rule> {
-  @auditor.broken_rules(@honest_registers().map(register => register.places()))
-}
+pub fn Simulation.broken_rules(self) -> List<Rule> { @auditor.broken_rules(@honest_registers()) }
 
 fn Simulation.clock(self, server: Int) -> Int { @network.now + @scenario.clock_offsets[server - 1] }
 

@@ -1,4 +1,5 @@
 import ./fixtures { four }
+import ./position { Place }
 
 // Every message takes exactly 1 ms, so a filing's time can be worked out by hand.
 fn steady(sent_at: [Int]) -> Scenario {
@@ -14,6 +15,11 @@ fn steady(sent_at: [Int]) -> Scenario {
     lie: :honest,
     seed: 1,
   }
+}
+
+// The places in each window, without their evidence.
+fn Register.places(self) -> List<List<Place>> {
+  @decisions.map(votes => votes.statement.page.positions.map(signed => signed.statement.place()))
 }
 
 // Each window's (time, filing) pairs.
