@@ -1,11 +1,12 @@
 import cli
 import io
 import random
+import ./audit { Rule }
 import ./charter { Charter, ServerCount }
 import ./liar { Lie }
 import ./network { Percent }
 import ./printout
-import ./simulation { Scenario }
+import ./simulation { Scenario, Simulation }
 
 // About 30 years. The limit keeps sums of times from overflowing.
 type Milliseconds = Int where 0 <= it <= 1_000_000_000_000
@@ -62,9 +63,18 @@ fn Options.scenario(self) -> Scenario {
 }
 
 fn main() -> u8 {
+  // It exits with 0 only if the run was audited, and no rule was broken.
+  claim if result == 0 {
+    last Simulation.broken_rules returned broken and broken.is_empty()
+  }
+
   options = cli.read<Options>("fair-filing") catch e { return cli.report(e) }
   run = simulation.run(options.scenario())
-  broken_rules = run.broken_rules()
+  conclude(run, run.broken_rules())
+}
+
+// Prints the run, and returns the exit code.
+fn conclude(run: Simulation, broken_rules: [Rule]) -> u8 {
   io.write_stdout(printout.describe(run, broken_rules)) catch e {
     return io.report(3, "fair-filing: the output is incomplete: {e}")
   }

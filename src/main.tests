@@ -109,3 +109,20 @@ test "a bad option is refused, by name" with scenarios {
     }
   })
 }
+
+// No option makes a run break a rule, so this gives main's last step a verdict of its own.
+test "a broken rule is shown, and exits with 4 even if the run gave up too" with scenarios {
+  rule = each(Rule.all)
+  options = Options { times: [5], filings: none, grace: none, patience: 1000, loss: each(0, 100) }
+  run = simulation.run(options.scenario())
+  scenarios.run(() => conclude(run, [rule]), autostart: false, () => {
+    outcome = run_command("")
+    expect outcome.exit_code == 4
+    expect outcome.stderr == "fair-filing: the audit found a broken rule\n"
+    for other in Rule.all {
+      expect outcome.stdout.contains(
+        "  {if other == rule { "NO " } else { "yes" }}  {other.text}\n"
+      )
+    }
+  })
+}

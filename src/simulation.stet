@@ -132,6 +132,11 @@ fn Simulation.beat(edit self, party: Party) {
 }
 
 fn Simulation.post(edit self, from: Party, take outbox: Outbox) {
+  // The audit takes everyone's word as honest, except the liar's.
+  claim before Auditor.overhear(_, _, is_trusted) {
+    is_trusted == (from != :server(old @scenario.liar) or old @scenario.lie is :honest)
+  }
+
   is_honest = @is_honest(from)
   if not is_honest { @liar.tamper(edit outbox) }
   for envelope in take outbox.envelopes {

@@ -1,5 +1,7 @@
-import ./fixtures { four }
-import ./position { Place }
+import ./ballot { Vote }
+import ./fixtures { filer_key, four, server_key, votes_by }
+import ./page { Page }
+import ./position { Place, Position, Request }
 
 // Every message takes exactly 1 ms, so a filing's time can be worked out by hand.
 fn steady(sent_at: [Int]) -> Scenario {
@@ -71,6 +73,47 @@ test "a leader that tampers with the queue is replaced" {
   for register in simulation.honest_registers() {
     expect register.decisions[0].statement.round == 2
   }
+}
+
+// Swaps in a server whose first page has filing 1 at these times. It takes a quorum's keys to do
+// that.
+fn Simulation.forge_page(edit self, server: Int, times: [Int]) {
+  request = Request { filing: 1, attempt: 1 }
+  page = Page.of(times.map(time => filer_key(1).sign(Position { request, time, stamps: [] })))
+  votes = votes_by([2, 3, 4], Vote { phase: :commit, window: 0, round: 1, page })
+  @servers[server - 1] = Server(server_key(server), four, @scenario.grace)
+  @deliver(Envelope { to: :server(server), message: :decision(votes) })
+}
+
+test "the audit reads each honest server's register, and not the liar's" {
+  (server, liar, lie) = (each(1..=4), each(1..=4), each(Lie.honest, Lie.silent))
+  var simulation = run(Scenario { ..steady([10]), liar, lie })
+  simulation.forge_page(server, [])
+  if server == liar and lie is :silent {
+    expect simulation.broken_rules().is_empty()
+  } else {
+    expect simulation.broken_rules() == [:not_left_out, :same_pages]
+  }
+}
+
+test "the liar's stamp doesn't make a time fair" {
+  (lie, time) = each((Lie.backdate, 10), (Lie.postdate, 12))
+  var simulation = run(Scenario { ..steady([10]), liar: each(1..=4), lie })
+  for server in 1..=4 { simulation.forge_page(server, [time]) }
+  expect simulation.broken_rules() == [:fair_time, :not_moved, :not_left_out]
+}
+
+test "the audit counts the acknowledgments that are sent, and not those that the liar withholds" {
+  var simulation = run(Scenario { ..steady([10]), lie: :silent })
+  place = Place { time: 20, filing: 2 }
+  for server in 1..=4 {
+    expect simulation.broken_rules().is_empty()
+    var outbox = Outbox {}
+    outbox.send(:filer(1), :acknowledgment(server_key(server).sign(place)))
+    simulation.post(:server(server), outbox)
+  }
+
+  expect simulation.broken_rules() == [:not_left_out]
 }
 
 // Short windows, and too little grace for the delays and clocks, so that filings come late.
