@@ -13,11 +13,28 @@ const beats_for_first_round = 4
 
 pub type Agreement {
   key: SigningKey,
-  clerk: Clerk,
+  pub readonly clerk: Clerk,
   latest_reports: Map<Party, Signed<Report>> = Map(),
   votes: Tally<Vote> = Tally(),
   sent_this_round: List<Message> = [],
   beats_waited: Int = 0,
+}
+  // It keeps the clerk that it began with.
+  claim every method { @clerk.continues(old @clerk) }
+  claim every message in @sent_this_round { may_send(@clerk, message) }
+
+// Each acknowledgment, report and vote has to be one that the clerk signed, for its own window. A
+// proposal needs no rules, since servers check it as if it came from a liar.
+pub spec fn may_send(clerk: Clerk, message: Message) -> Bool {
+  match message {
+    :acknowledgment(signed) => clerk.acknowledged.has(signed.statement)
+      and clerk.charter.window_of(signed.statement.time) == clerk.window
+    :report(signed) =>
+      clerk.reports.has(signed.statement) and signed.statement.window == clerk.window
+    :vote(signed) => clerk.has_cast(signed.statement)
+    :proposal(_) => true
+    :request(_) | :stamp(_) | :lock(_) | :decision(_) => false
+  }
 }
 
 pub fn Agreement.new(key: SigningKey, charter: Charter, window: Int) -> Agreement {
@@ -25,15 +42,21 @@ pub fn Agreement.new(key: SigningKey, charter: Charter, window: Int) -> Agreemen
 }
 
 pub fn Agreement.on_lock(edit self, position: Signed<Position>, edit outbox: Outbox) {
+  claim outbox.adds_only(old outbox, sent => may_send(@clerk, sent))
+
   acknowledgment = @clerk.acknowledge(position) else return
   outbox.send(position.signer, :acknowledgment(acknowledgment))
 }
 
 pub fn Agreement.close(edit self, edit outbox: Outbox) {
+  claim outbox.adds_only(old outbox, sent => may_send(@clerk, sent))
+
   if @clerk.is_open() { @enter_round(1, edit outbox) }
 }
 
 pub fn Agreement.on_report(edit self, report: Signed<Report>, edit outbox: Outbox) {
+  claim outbox.adds_only(old outbox, sent => may_send(@clerk, sent))
+
   if not @is_news(report) or not report.statement.is_valid(@clerk.charter) { return }
   @latest_reports[report.signer] = report
   @catch_up(edit outbox)
@@ -41,6 +64,8 @@ pub fn Agreement.on_report(edit self, report: Signed<Report>, edit outbox: Outbo
 }
 
 pub fn Agreement.on_proposal(edit self, signed: Signed<Proposal>, edit outbox: Outbox) {
+  claim outbox.adds_only(old outbox, sent => may_send(@clerk, sent))
+
   // These bring a server that's behind into the proposal's round.
   for report in signed.statement.reports { @on_report(report, edit outbox) }
   if signed.signer != @leader() { return }
@@ -50,6 +75,8 @@ pub fn Agreement.on_proposal(edit self, signed: Signed<Proposal>, edit outbox: O
 
 // Returns the decision, if this vote completes one.
 pub fn Agreement.on_vote(edit self, vote: Signed<Vote>, edit outbox: Outbox) -> Cosigned<Vote>? {
+  claim outbox.adds_only(old outbox, sent => may_send(@clerk, sent))
+
   if not @clerk.charter.is_server(vote.signer) { return none }
   votes = @votes.add(vote)
   if is_certificate(votes, @clerk.charter, @clerk.window, :commit) { return votes }
@@ -58,6 +85,8 @@ pub fn Agreement.on_vote(edit self, vote: Signed<Vote>, edit outbox: Outbox) -> 
 }
 
 pub fn Agreement.on_heartbeat(edit self, edit outbox: Outbox) {
+  claim outbox.adds_only(old outbox, sent => may_send(@clerk, sent))
+
   // A round's time runs only once a quorum has reached it, or a lone server would race ahead.
   arrived = @latest_reports.count((_, report) => report.statement.round >= @clerk.round)
   if arrived >= @clerk.charter.quorum() { @beats_waited += 1 }
@@ -101,6 +130,8 @@ fn Agreement.enter_round(edit self, round: Int, edit outbox: Outbox) {
 }
 
 fn Agreement.announce(edit self, take message: Message, edit outbox: Outbox) {
+  proved require may_send(@clerk, message)
+
   outbox.send_to_servers(@clerk.charter, message)
   @sent_this_round.push(message)
 }

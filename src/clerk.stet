@@ -42,12 +42,7 @@ pub type Clerk {
     }
   }
   // It forgets nothing that it signed.
-  claim every method {
-    (old @acknowledged).is_prefix_of(@acknowledged)
-      and (old @reports).is_prefix_of(@reports)
-      and (old @accepted).is_prefix_of(@accepted)
-      and (old @committed).is_prefix_of(@committed)
-  }
+  claim every method { @continues(old self) }
   // The real fields sum up that history.
   claim @round >= 0 and every report in @reports { 1 <= report.round <= @round }
   claim every place in @acknowledged {
@@ -64,6 +59,16 @@ pub type Clerk {
   claim every votes in @committed {
     @prepared is some(latest) and votes.statement.round <= latest.statement.round
   }
+
+// Whether this could be the same clerk at a later time.
+pub spec fn Clerk.continues(self, earlier: Clerk) -> Bool {
+  @charter == earlier.charter
+    and @window == earlier.window
+    and earlier.acknowledged.is_prefix_of(@acknowledged)
+    and earlier.reports.is_prefix_of(@reports)
+    and earlier.accepted.is_prefix_of(@accepted)
+    and earlier.committed.is_prefix_of(@committed)
+}
 
 pub data Accepted { proposal: Proposal, page: Page }
 
