@@ -119,8 +119,11 @@ fn Agreement.propose_if_leading(edit self, edit outbox: Outbox) {
   if @leader() != @key.owner or @sent_this_round.any(sent => sent is :proposal(_)) { return }
   reports = @latest_reports.values().filter(report => report.statement.round == @clerk.round)
   if reports.size < @clerk.charter.quorum() { return }
-  proposal = Proposal { window: @clerk.window, round: @clerk.round, reports }
-  @announce(:proposal(@key.sign(proposal)), edit outbox)
+  @announce(:proposal(@sign_proposal(reports)), edit outbox)
+}
+
+fn Agreement.sign_proposal(self, take reports: List<Signed<Report>>) -> Signed<Proposal> {
+  @key.sign(Proposal { window: @clerk.window, round: @clerk.round, reports })
 }
 
 fn Agreement.enter_round(edit self, round: Int, edit outbox: Outbox) {

@@ -1,8 +1,9 @@
 // An honest notary server. It stamps requests by its own clock, closes windows as they end, and
 // passes everything else to the window that it's about.
-import ./agreement { Agreement }
+import ./agreement { Agreement, may_send }
 import ./ballot { Vote }
 import ./charter { Charter }
+import ./clerk { Clerk }
 import ./message { Message, Outbox }
 import ./position { Request, Stamp }
 import ./register { Register }
@@ -10,12 +11,64 @@ import ./signing { Cosigned, Party, Signed, SigningKey }
 
 pub type Server {
   key: SigningKey,
-  charter: Charter,
+  pub readonly charter: Charter,
   grace: Int,  // how long a window stays open after its end, for locks that are on their way
   stamped_at: Map<Request, Int> = Map(),
   next_to_close: Int = 0,
   undecided: Map<Int, Agreement> = Map(),
   pub readonly register: Register,
+
+  // The clerks of decided windows, as they were when it dropped them.
+  retired: ProofOnly<SpecMap<Int, Clerk>> = proof_only(SpecMap<Int, Clerk>()),
+}
+  // A window never gets a second clerk, who wouldn't know what the first had signed.
+  claim every pub method { @keeps_clerks_of(old self) }
+  // A page in its register is never changed or removed, and nor is the time that it gave a request.
+  claim every pub method { (old @register.decisions).is_prefix_of(@register.decisions) }
+  claim every pub method {
+    every request, time in old @stamped_at { @stamped_at.get(request) == time }
+  }
+  // Its parts go by its own charter, and a clerk retires only once its window is decided.
+  claim @register.charter == @charter
+  claim every window, agreement in @undecided {
+    agreement.clerk.charter == @charter and agreement.clerk.window == window
+  }
+  claim every window: Int {
+    if @retired.get(window) is some(clerk) {
+      clerk.charter == @charter
+        and clerk.window == window
+        and @register.decision_for(window) is not none
+        and not @undecided.has(window)
+    }
+  }
+
+// The one clerk that has ever signed for this server about a window.
+pub spec fn Server.clerk_for(self, window: Int) -> Clerk? {
+  if @undecided.get(window) is some(agreement) { agreement.clerk } else { @retired.get(window) }
+}
+
+pub spec fn Server.keeps_clerks_of(self, earlier: Server) -> Bool {
+  every window: Int {
+    if earlier.clerk_for(window) is some(was) {
+      @clerk_for(window) is some(clerk) and clerk.continues(was)
+    }
+  }
+}
+
+// Whether the server remembers signing this. The theorems in `safety` go by those memories.
+pub spec fn Server.stands_by(self, message: Message) -> Bool {
+  match message {
+    :stamp(signed) => @stamped_at.get(signed.statement.request) == signed.statement.time
+    :acknowledgment(signed) => @clerk_allows(@charter.window_of(signed.statement.time), message)
+    :report(signed) => @clerk_allows(signed.statement.window, message)
+    :vote(signed) => @clerk_allows(signed.statement.window, message)
+    :proposal(_) | :decision(_) => true  // These pass on what it was sent.
+    :request(_) | :lock(_) => false
+  }
+}
+
+spec fn Server.clerk_allows(self, window: Int, message: Message) -> Bool {
+  @clerk_for(window) is some(clerk) and may_send(clerk, message)
 }
 
 pub fn Server.new(key: SigningKey, charter: Charter, grace: Int) -> Server {
@@ -26,8 +79,26 @@ pub fn Server.on_message(edit self, message: Message, clock: Int, edit outbox: O
   // A liar can't crash it, whatever it sends.
   claim never panics
 
-  // No message changes a page that's in the register.
-  claim (old @register.decisions).is_prefix_of(@register.decisions)
+  // It remembers all that it signs. Only a clerk signs an acknowledgment, a report or a vote, even
+  // one that goes inside another message.
+  claim outbox.adds_only(old outbox, sent => @stands_by(sent))
+  claim never uses SigningKey.sign except [
+    Clerk.acknowledge,
+    Clerk.enter_round,
+    Clerk.vote_to_prepare,
+    Clerk.vote_to_commit,
+    Agreement.sign_proposal,
+    Server.stamp,
+  ]
+
+  // A stamp has the time on its clock when the filer's own request first arrived.
+  claim every request, time in @stamped_at {
+    (old @stamped_at).has(request)
+      or (time == clock
+        and message is :request(signed)
+        and signed.statement == request
+        and signed.signer == :filer(request.filing))
+  }
 
   match message {
     :request(request) => @stamp(request, clock, edit outbox)
@@ -57,10 +128,19 @@ pub fn Server.on_message(edit self, message: Message, clock: Int, edit outbox: O
 }
 
 pub fn Server.on_heartbeat(edit self, clock: Int, edit outbox: Outbox) {
-  claim @register.decisions == old @register.decisions
+  claim outbox.adds_only(old outbox, sent => @stands_by(sent))
+  claim never uses SigningKey.sign except [Clerk.enter_round]
+  claim @register.decisions == old @register.decisions and @stamped_at == old @stamped_at
 
-  for _, edit agreement in @undecided { agreement.on_heartbeat(edit outbox) }
+  for _, edit agreement in @undecided {
+    invariant @keeps_clerks_of(old self), outbox.adds_only(old outbox, sent => @stands_by(sent))
+
+    agreement.on_heartbeat(edit outbox)
+  }
+
   while @next_to_close < @charter.window_of(clock - @grace) {
+    invariant @keeps_clerks_of(old self), outbox.adds_only(old outbox, sent => @stands_by(sent))
+
     @if_undecided(@next_to_close, (edit agreement) => agreement.close(edit outbox))
     @next_to_close += 1
   }
@@ -87,5 +167,8 @@ fn Server.send_decision(self, window: Int, to: Party, edit outbox: Outbox) {
 }
 
 fn Server.decide(edit self, votes: Cosigned<Vote>) {
-  if @register.record(votes) { _ = @undecided.swap_remove(votes.statement.window) }
+  window = votes.statement.window
+  if @register.record(votes) and @undecided.swap_remove(window) is some(agreement) {
+    @retired = proof_only(@retired.with_entry(window, agreement.clerk))
+  }
 }
