@@ -1,38 +1,52 @@
 // What the clerks' rules add up to, across all the servers. Nothing here runs.
 //
-// The theorems hold for any states that the honest clerks can be in, and so for any order, delay or
-// loss of messages, any clocks, and anything that the liars sign.
+// The theorems hold for any states that the honest servers can be in, and so for any order, delay
+// or loss of messages, any clocks, and anything that the liars sign.
 import ./ballot { Proposal, Vote, is_certificate }
 import ./charter { Charter, quorums_overlap }
 import ./clerk { Clerk }
 import ./page { Page }
 import ./position { Place, is_between_honest_stamps, median_is_fair }
+import ./server { Server }
 import ./signing { Cosigned, Party }
 
-// One window at one instant, with the clerk that each honest server has for it.
-pub spec data World { charter: Charter, window: Int, liars: List<Party>, clerks: Map<Party, Clerk> }
+// One window at one instant, with all the honest servers.
+pub spec data World {
+  charter: Charter,
+  window: Int,
+  liars: List<Party>,
+  servers: Map<Party, Server>,
+}
+
+pub spec fn World.clerk_of(self, party: Party) -> Clerk? {
+  (try @servers.get(party)).clerk_for(@window)
+}
 
 // What the theorems assume: there are few liars, and no clerk was shown a forgery.
 pub spec fn World.is_possible(self) -> Bool {
-  @liars.size <= @charter.max_liars() and every _, clerk in @clerks {
-    clerk.charter == @charter
-      and clerk.window == @window
-      and (every accepted in clerk.accepted { @is_genuine_proposal(accepted.proposal) })
-      and every votes in clerk.committed { @are_genuine_votes(votes) }
+  @liars.size <= @charter.max_liars() and every _, server in @servers {
+    server.charter == @charter
+      and if server.clerk_for(@window) is some(clerk) { @was_shown_no_forgery(clerk) }
   }
 }
 
-// A signature is genuine if it's a liar's own, or if its signer's clerk really made it.
+pub spec fn World.was_shown_no_forgery(self, clerk: Clerk) -> Bool {
+  (every accepted in clerk.accepted { @is_genuine_proposal(accepted.proposal) })
+    and every votes in clerk.committed { @are_genuine_votes(votes) }
+}
+
+// A signature is genuine if it's a liar's own, or if its signer's clerk really made it. A server
+// sends no others (`Server.stands_by`).
 pub spec fn World.are_genuine_votes(self, votes: Cosigned<Vote>) -> Bool {
   every signer in votes.signers {
-    @liars.has(signer) or (@clerks.get(signer) is some(clerk) and clerk.has_cast(votes.statement))
+    @liars.has(signer) or (@clerk_of(signer) is some(clerk) and clerk.has_cast(votes.statement))
   }
 }
 
 pub spec fn World.is_genuine_proposal(self, proposal: Proposal) -> Bool {
   every report in proposal.reports {
     (@liars.has(report.signer)
-        or (@clerks.get(report.signer) is some(clerk) and clerk.reports.has(report.statement)))
+        or (@clerk_of(report.signer) is some(clerk) and clerk.reports.has(report.statement)))
       and if report.statement.prepared is some(votes) { @are_genuine_votes(votes) }
   }
 }
@@ -40,7 +54,7 @@ pub spec fn World.is_genuine_proposal(self, proposal: Proposal) -> Bool {
 pub spec fn World.is_receipt(self, receipt: Cosigned<Place>) -> Bool {
   @charter.is_quorum(receipt.signers) and every signer in receipt.signers {
     @liars.has(signer)
-      or (@clerks.get(signer) is some(clerk) and clerk.acknowledged.has(receipt.statement))
+      or (@clerk_of(signer) is some(clerk) and clerk.acknowledged.has(receipt.statement))
   }
 }
 
@@ -179,11 +193,12 @@ spec fn World.honest_voter(self, votes: Cosigned<Vote>) -> Clerk {
   opaque
 
   require @is_possible(), @charter.is_quorum(votes.signers), @are_genuine_votes(votes)
-  claim result.has_cast(votes.statement) and any _, clerk in @clerks { identical(clerk, result) }
+  claim result.charter == @charter and result.window == @window
+  claim result.has_cast(votes.statement) and @was_shown_no_forgery(result)
 
   proof quorums_overlap(@charter, votes.signers, votes.signers, @liars)
 
-  @clerks[votes.signers.first_where(signer => not @liars.has(signer)) else never]
+  @clerk_of(votes.signers.first_where(signer => not @liars.has(signer)) else never) else never
 }
 
 spec fn carried_votes(proposal: Proposal, page: Page) -> Cosigned<Vote>? {

@@ -1,0 +1,124 @@
+// What a filer can rely on, stated of the honest servers' registers. Nothing here runs.
+//
+// These follow from the theorems about each window in `safety`, and like them hold at any instant.
+import ./ballot { Vote }
+import ./charter { Charter }
+import ./page { Page, comes_before }
+import ./position { Place, Position, is_between_honest_stamps }
+import ./safety { World, acknowledged_filing_is_kept, decided_times_are_fair, decisions_agree }
+import ./server { Server }
+import ./signing { Cosigned, Party, Signed }
+
+// The whole network at one instant. The servers are the honest ones.
+pub spec data Notary { charter: Charter, liars: List<Party>, servers: Map<Party, Server> }
+
+pub spec fn Notary.at(self, window: Int) -> World {
+  World { charter: @charter, window, liars: @liars, servers: @servers }
+}
+
+// What the theorems assume: there are few liars, and no honest server holds a forgery.
+pub spec fn Notary.is_possible(self) -> Bool {
+  (every window: Int { @at(window).is_possible() }) and every _, server in @servers {
+    every window, votes in server.register.decisions { @at(window).are_genuine_votes(votes) }
+  }
+}
+
+// The page that's in an honest server's register, if that has got as far as this window.
+pub spec fn Notary.page(self, server: Party, window: Int) -> Page? {
+  (try (try @servers.get(server)).register.decisions.get(window)).statement.page
+}
+
+// All honest servers have the same page for a window.
+pub proof fn registers_agree(notary: Notary, a: Party, b: Party, window: Int) {
+  require notary.is_possible()
+  claim if notary.page(a, window) is some(first) and notary.page(b, window) is some(second) {
+    first == second
+  }
+
+  if notary.page(a, window) is not none and notary.page(b, window) is not none {
+    decisions_agree(notary.at(window), notary.decision(a, window), notary.decision(b, window))
+  }
+}
+
+// A filing that a quorum acknowledged is in its window in every honest register, at that time.
+pub proof fn receipt_is_honored(notary: Notary, server: Party, receipt: Cosigned<Place>) {
+  spec window = notary.charter.window_of(receipt.statement.time)
+
+  require notary.is_possible(), notary.at(window).is_receipt(receipt)
+
+  claim if notary.page(server, window) is some(page) {
+    any position in page.positions {
+      position.statement.request.filing == receipt.statement.filing
+        and position.statement.time == receipt.statement.time
+    }
+  }
+
+  if notary.page(server, window) is not none {
+    acknowledged_filing_is_kept(notary.at(window), receipt, notary.decision(server, window))
+  }
+}
+
+// Each position in an honest register is in the right window, was signed by its own filer, and has
+// a time between two that honest servers gave that attempt.
+pub proof fn registered_times_are_fair(notary: Notary, server: Party, window: Int) {
+  require notary.is_possible()
+  claim if notary.page(server, window) is some(page) {
+    every position in page.positions {
+      start = window * notary.charter.window_length
+      start <= position.statement.time < start + notary.charter.window_length
+        and position.signer == :filer(position.statement.request.filing)
+        and is_between_honest_stamps(position.statement, notary.liars)
+    }
+  }
+
+  if notary.page(server, window) is not none {
+    decided_times_are_fair(notary.at(window), notary.decision(server, window))
+  }
+}
+
+// An honest register's first pages, one after another.
+pub spec fn Notary.entries(self, server: Party, windows: Int) -> [Signed<Position>] {
+  if windows <= 0 { return [] }
+  earlier = @entries(server, windows - 1)
+  if @page(server, windows - 1) is some(page) { earlier + page.positions.value } else { earlier }
+}
+
+// The whole register goes by time, and equal times go by filing number.
+pub proof fn register_is_in_order(notary: Notary, server: Party, windows: Size) {
+  spec entries = notary.entries(server, windows)
+
+  require notary.is_possible()
+
+  claim every j in 0..entries.size {
+    every i in 0..j { comes_before(entries[i].statement, entries[j].statement) }
+  }
+
+  claim every entry in entries {
+    entry.statement.time < windows * notary.charter.window_length
+  }
+
+  if windows > 0 {
+    register_is_in_order(notary, server, windows - 1)
+    registered_times_are_fair(notary, server, windows - 1)
+    if notary.page(server, windows - 1) is some(page) { page_is_in_order(page) }
+  }
+}
+
+proof fn page_is_in_order(page: Page) {
+  claim every j in 0..page.positions.size {
+    every i in 0..j {
+      comes_before(page.positions[i].statement, page.positions[j].statement)
+    }
+  }
+}
+
+// The votes that put a page in a register.
+spec fn Notary.decision(self, server: Party, window: Int) -> Cosigned<Vote> {
+  opaque
+
+  require @is_possible(), @page(server, window) is not none
+  claim @at(window).is_possible() and @at(window).is_decision(result)
+  claim @page(server, window) is some(page) and identical(page, result.statement.page)
+
+  @servers[server].register.decisions[window]
+}
