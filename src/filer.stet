@@ -13,9 +13,50 @@ pub type Stage =
 
 pub type Filer {
   key: SigningKey,
-  charter: Charter,
-  request: Request,
+  pub readonly charter: Charter,
+  pub readonly request: Request,
   pub readonly stage: Stage = :gathering([]),
+
+  // All the positions that it has ever signed, and the decisions that it has acted on.
+  pub readonly positions: ProofOnly<List<Position>> = proof_only([]),
+  pub readonly decisions: ProofOnly<List<Cosigned<Vote>>> = proof_only([]),
+}
+  // It gives up a position only when a quorum has decided that window without it.
+  claim every position in @positions {
+    @current_place() == position.place() or any votes in @decisions {
+      decides(votes, @charter, position.place()) and not votes.statement.page.has(position.place())
+    }
+  }
+  // It takes a place as final only with a receipt, or with a decided page that has it.
+  claim match @stage {
+    :gathering(_) => true
+    :locking(position, _) => @positions.has(position.statement)
+    :acknowledged(receipt) => @charter.is_quorum(receipt.signers)
+    :entered(place) => any votes in @decisions {
+      decides(votes, @charter, place) and votes.statement.page.has(place)
+    }
+  }
+  claim if @current_place() is some(place) { place.filing == @request.filing }
+  // A final place never changes, and it forgets nothing that it signed.
+  claim every method {
+    (if (old self).final_place() is some(place) { @final_place() == place })
+      and @request.filing == old @request.filing
+      and (old @positions).is_prefix_of(@positions)
+  }
+
+// Whether a quorum voted to commit a page for this place's window.
+pub spec fn decides(votes: Cosigned<Vote>, charter: Charter, place: Place) -> Bool {
+  is_certificate(votes, charter, charter.window_of(place.time), :commit)
+}
+
+// The place that it's asking for, or has been given.
+pub spec fn Filer.current_place(self) -> Place? {
+  if @stage is :locking(position, _) { position.statement.place() } else { @final_place() }
+}
+
+// Whether the filer remembers signing this. The theorems in `guarantees` go by those memories.
+pub spec fn Filer.stands_by(self, message: Message) -> Bool {
+  message is :request(_) or (message is :lock(position) and @positions.has(position.statement))
 }
 
 pub fn Filer.new(key: SigningKey, charter: Charter, filing: Int) -> Filer {
@@ -33,6 +74,8 @@ pub fn Filer.final_place(self) -> Place? {
 
 // Sends whatever still needs an answer. Call it to begin, and then at each heartbeat.
 pub fn Filer.ask(self, edit outbox: Outbox) {
+  claim outbox.adds_only(old outbox, sent => @stands_by(sent))
+
   match @stage {
     :gathering(_) => outbox.send_to_servers(@charter, :request(@key.sign(@request)))
     :locking(position, _) => outbox.send_to_servers(@charter, :lock(position))
@@ -43,6 +86,19 @@ pub fn Filer.ask(self, edit outbox: Outbox) {
 pub fn Filer.on_message(edit self, message: Message, edit outbox: Outbox) {
   // A liar can't crash it, whatever it sends.
   claim never panics except [next_attempt]
+  claim outbox.adds_only(old outbox, sent => @stands_by(sent))
+
+  // A filer that's waiting always acts on its window's decision: it's done, or it starts again.
+  claim if old @stage is :locking(position, _) and message is :decision(votes) {
+    place = position.statement.place()
+    if decides(votes, @charter, place) {
+      if votes.statement.page.has(place) {
+        @final_place() == place
+      } else {
+        @stage is :gathering([]) and @request.attempt == old @request.attempt + 1
+      }
+    }
+  }
 
   match message {
     :stamp(stamp) => @on_stamp(stamp, edit outbox)
@@ -57,7 +113,9 @@ fn Filer.on_stamp(edit self, stamp: Signed<Stamp>, edit outbox: Outbox) {
   if edit @stage is :gathering(stamps) and stamps.all(other => other.signer != stamp.signer) {
     stamps.push(stamp)
     if stamps.size < @charter.quorum() { return }
-    @stage = :locking(@key.sign(Position.of(@request, stamps)), Tally())
+    position = Position.of(@request, stamps)
+    @positions = proof_only(@positions + [position])
+    @stage = :locking(@key.sign(position), Tally())
     @ask(edit outbox)
   }
 }
@@ -76,6 +134,7 @@ fn Filer.on_decision(edit self, votes: Cosigned<Vote>, edit outbox: Outbox) {
   :locking(position, _) = @stage else return
   place = position.statement.place()
   if not is_certificate(votes, @charter, @charter.window_of(place.time), :commit) { return }
+  @decisions = proof_only(@decisions + [votes])
   if votes.statement.page.has(place) {
     @stage = :entered(place)
   } else {

@@ -1,5 +1,6 @@
 import ./fixtures {
-  decision_of, filer_key, four, mail_for, position_at, server_key, stamp_by, votes_by,
+  certificate, decision_of, filer_key, four, mail_for, page_with, position_at, server_key, stamp_by,
+  votes_by,
 }
 
 const first_request = Request { filing: 7, attempt: 1 }
@@ -54,4 +55,41 @@ test "a late filer that's on the page anyway is done" {
   var filer = locking_filer()
   expect filer.replies(:decision(decision_of(0, [7]))).is_empty()
   expect filer.stage == :entered(place)
+}
+
+// A page that's only prepared can still lose to another, with or without the filing.
+test "a quorum's votes to prepare neither end an attempt nor give a place" {
+  var filer = locking_filer()
+  page = each(page_with([]), page_with([7]))
+  expect filer.replies(:decision(certificate(:prepare, 1, page))).is_empty()
+  expect filer.stage is :locking(_, _)
+}
+
+test "a filer's stamp or acknowledgment doesn't count, or spoil the servers'" {
+  var filer = Filer(filer_key(7), four, 7)
+  _ = filer.replies(:stamp(filer_key(1).sign(Stamp { request: first_request, time: 0 })))
+  for stamp in position_at(7, 7).statement.stamps { _ = filer.replies(:stamp(stamp)) }
+  for key in [filer_key(1), server_key(2), server_key(3), server_key(4)] {
+    expect filer.final_place() is none
+    _ = filer.replies(:acknowledgment(key.sign(place)))
+  }
+
+  expect filer.final_place() == place
+}
+
+test "a second attempt uses none of the first one's stamps, and a final place stays final" {
+  var filer = locking_filer()
+  _ = filer.replies(:decision(decision_of(0, [])))
+  for stamp in position_at(7, 7).statement.stamps { expect filer.replies(:stamp(stamp)).is_empty() }
+  for server in 1..=3 {
+    _ = filer.replies(:stamp(stamp_by(server, Request { filing: 7, attempt: 2 }, 150)))
+  }
+
+  later = Place { time: 150, filing: 7 }
+  for server in 1..=3 {
+    _ = filer.replies(:acknowledgment(server_key(server).sign(later)))
+  }
+
+  expect filer.replies(:decision(decision_of(each(0, 1), []))).is_empty()
+  expect filer.final_place() == later
 }
