@@ -3,6 +3,7 @@
 // These follow from the theorems about each window in `safety`, and like them hold at any instant.
 import ./ballot { Vote }
 import ./charter { Charter }
+import ./filer { Filer, decides }
 import ./page { Page, comes_before }
 import ./position { Place, Position, is_between_honest_stamps }
 import ./safety { World, acknowledged_filing_is_kept, decided_times_are_fair, decisions_agree }
@@ -101,6 +102,113 @@ pub proof fn register_is_in_order(notary: Notary, server: Party, windows: Size) 
     register_is_in_order(notary, server, windows - 1)
     registered_times_are_fair(notary, server, windows - 1)
     if notary.page(server, windows - 1) is some(page) { page_is_in_order(page) }
+  }
+}
+
+// What the theorems about a filer assume: it holds no forgery, and nobody has forged its signature.
+pub spec fn Notary.has_honest_filer(self, filer: Filer) -> Bool {
+  filer.charter == @charter
+    and (every votes in filer.decisions { @at(votes.statement.window).are_genuine_votes(votes) })
+    and (if filer.stage is :acknowledged(receipt) {
+      @at(@charter.window_of(receipt.statement.time)).is_receipt(receipt)
+    })
+    and every _, server in @servers {
+      every votes in server.register.decisions {
+        every position in votes.statement.page.positions {
+          if position.signer == :filer(filer.request.filing) {
+            filer.positions.has(position.statement)
+          }
+        }
+      }
+    }
+}
+
+// No filing is entered twice, however often its filer has had to start again.
+pub proof fn filing_is_entered_once(notary: Notary, filer: Filer, server: Party, windows: Size) {
+  spec entries = notary.entries(server, windows)
+
+  require notary.is_possible(), notary.has_honest_filer(filer)
+
+  claim every j in 0..entries.size {
+    every i in 0..j {
+      entries[i].statement.request.filing != filer.request.filing
+        or entries[j].statement.request.filing != filer.request.filing
+    }
+  }
+
+  register_is_in_order(notary, server, windows)
+  filing_is_where_its_filer_asks(notary, filer, server, windows)
+}
+
+// No honest register has a filing anywhere but at the place that its filer last signed.
+pub proof fn filing_is_where_its_filer_asks(
+  notary: Notary,
+  filer: Filer,
+  server: Party,
+  windows: Size,
+) {
+  require notary.is_possible(), notary.has_honest_filer(filer)
+  claim every entry in notary.entries(server, windows) {
+    if entry.statement.request.filing == filer.request.filing {
+      filer.current_place() == entry.statement.place()
+    }
+  }
+
+  if windows > 0 {
+    filing_is_where_its_filer_asks(notary, filer, server, windows - 1)
+    if notary.page(server, windows - 1) is some(page) {
+      prove every position in page.positions {
+        if position.statement.request.filing == filer.request.filing {
+          filer.current_place() == position.statement.place()
+        }
+      } by {
+        entered_position_is_current(notary, filer, server, windows - 1, position)
+      }
+    }
+  }
+}
+
+// The place that a filer takes as final is on its window's page in every honest register.
+pub proof fn final_place_is_honored(notary: Notary, filer: Filer, server: Party, place: Place) {
+  spec window = notary.charter.window_of(place.time)
+
+  require notary.is_possible(), notary.has_honest_filer(filer), filer.final_place() == place
+
+  claim if notary.page(server, window) is some(page) { page.has(place) }
+
+  if filer.stage is :acknowledged(receipt) {
+    receipt_is_honored(notary, server, receipt)
+  } else if notary.page(server, window) is not none {
+    seen = filer.decisions.first_where(votes => {
+      decides(votes, notary.charter, place) and votes.statement.page.has(place)
+    }) else never
+
+    decisions_agree(notary.at(window), seen, notary.decision(server, window))
+  }
+}
+
+proof fn entered_position_is_current(
+  notary: Notary,
+  filer: Filer,
+  server: Party,
+  window: Int,
+  position: Signed<Position>,
+) {
+  require notary.is_possible(), notary.has_honest_filer(filer)
+  require notary.page(server, window) is some(page) and page.positions.has(position)
+  require position.statement.request.filing == filer.request.filing
+  claim filer.current_place() == position.statement.place()
+
+  registered_times_are_fair(notary, server, window)
+  place = position.statement.place()
+  prove notary.charter.window_of(place.time) == window
+  prove filer.positions.has(position.statement)
+
+  // To give it up, the filer would have had to see another page decided for this window.
+  prove every votes in filer.decisions {
+    if decides(votes, notary.charter, place) { votes.statement.page.has(place) }
+  } by {
+    decisions_agree(notary.at(window), votes, notary.decision(server, window))
   }
 }
 
