@@ -58,3 +58,41 @@ test "a lone server repeats its report, and gives up on a round only after a quo
   agreement.on_heartbeat(edit outbox)
   expect agreement.clerk.round == 2
 }
+
+test "each round is given a heartbeat longer than the last, and only its own messages are repeated" {
+  var agreement = first_server(), outbox = Outbox {}
+  for (round, beats) in [(1, 4), (2, 5), (3, 6)] {
+    agreement.hear_reports([2, 3, 4], round, edit outbox)
+    sent = mail_for(:server(2), edit outbox)
+    for _ in 1..beats {
+      agreement.on_heartbeat(edit outbox)
+      expect mail_for(:server(2), edit outbox) == sent
+    }
+
+    agreement.on_heartbeat(edit outbox)
+    expect agreement.clerk.round == round + 1
+  }
+}
+
+test "of seven servers, two can't close a window, but three are followed" {
+  var agreement = Agreement(server_key(1), Charter { ..four, servers: 7 }, 0), outbox = Outbox {}
+  agreement.hear_reports([2, 3], 9, edit outbox)
+  expect agreement.clerk.is_open()
+  agreement.hear_reports([4], 1, edit outbox)
+  expect agreement.clerk.round == 1
+}
+
+test "a liar can't undo a server's report by passing on an older one" {
+  var agreement = first_server(), outbox = Outbox {}
+  agreement.hear_reports([2], 3, edit outbox)
+  agreement.hear_reports([2], 1, edit outbox)
+  agreement.hear_reports([3], 3, edit outbox)
+  expect agreement.clerk.round == 3
+}
+
+test "a liar can't close a window with the reports of another" {
+  var agreement = Agreement(server_key(1), four, 1), outbox = Outbox {}
+  proposal = Proposal { ..proposal_with(1, []), window: 1 }
+  agreement.on_proposal(server_key(2).sign(proposal), edit outbox)
+  expect agreement.clerk.is_open() and outbox.envelopes.is_empty()
+}

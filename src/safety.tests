@@ -1,6 +1,6 @@
 // A liar with no script. Server 1 is played by twins: two honest servers that share its key, and
 // are each cut off with different neighbors. Between them they sign conflicting reports, proposals
-// and votes, all of which look right. This tries the wiring that the theorems don't cover.
+// and votes, all of which look right. This tries the theorems' conclusions on real runs.
 import random { Rng }
 import ./fixtures { four, position_at, server_key }
 import ./message { Message, Outbox }
@@ -87,7 +87,7 @@ fn run_with_twins(seed: Int) -> Cluster {
 }
 
 test "twins can't get two pages decided, or an acknowledged filing left out" {
-  var decided_again = 0, receipts = 0
+  var decided_again = 0, receipts = 0, registered = 0
   for seed in 0..300 {
     cluster = run_with_twins(seed)
     for vote in cluster.decided {
@@ -95,10 +95,15 @@ test "twins can't get two pages decided, or an acknowledged filing left out" {
       expect cluster.receipts.all(place => vote.page.has(place))
     }
 
+    for node in cluster.nodes {
+      for votes in node.register.decisions { expect cluster.decided.has(votes.statement) }
+      registered += node.register.decisions.size
+    }
+
     if cluster.decided.size > 1 { decided_again += 1 }
     receipts += cluster.receipts.size
   }
 
   // The checks above mean little unless these happen often.
-  expect decided_again >= 10 and receipts >= 300
+  expect decided_again >= 10 and receipts >= 300 and registered >= 300
 }

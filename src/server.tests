@@ -57,3 +57,10 @@ test "a report or a proposal for an absurd window does no harm" {
   expect server.replies(:server(2), message).is_empty()
   expect server.sent_at(130) == [:report(server_key(1).sign(report_of(1, [])))]
 }
+
+test "a server stops working on a window once it's told the decision" {
+  var server = first_server()
+  expect server.sent_at(130) is [:report(_)]
+  _ = server.replies(:server(2), :decision(decision_of(0, [])))
+  expect server.sent_at(131).is_empty()
+}

@@ -37,15 +37,18 @@ pub type Simulation {
 
 pub fn run(scenario: Scenario) -> Simulation {
   var simulation = Simulation(scenario)
-  deadline = (scenario.sent_at.max() else 0) + scenario.patience
-  while not simulation.is_finished() and simulation.network.next_event(deadline) is some(event) {
+  simulation.play()
+  simulation
+}
+
+fn Simulation.play(edit self) {
+  deadline = (@scenario.sent_at.max() else 0) + @scenario.patience
+  while not @is_finished() and @network.next_event(deadline) is some(event) {
     match event {
-      :delivery(envelope) => simulation.deliver(envelope)
-      :heartbeat(party) => simulation.beat(party)
+      :delivery(envelope) => @deliver(envelope)
+      :heartbeat(party) => @beat(party)
     }
   }
-
-  simulation
 }
 
 fn Simulation.new(scenario: Scenario) -> Simulation {

@@ -1,7 +1,10 @@
-import ./ballot { Vote }
+import random { Rng }
+import ./ballot { Phase, Proposal, Report, Vote }
 import ./fixtures { filer_key, four, server_key, votes_by }
+import ./message { Message }
 import ./page { Page }
-import ./position { Place, Position, Request }
+import ./position { Place, Position, Request, Stamp }
+import ./signing { SigningKey }
 
 // Every message takes exactly 1 ms, so a filing's time can be worked out by hand.
 fn steady(sent_at: [Int]) -> Scenario {
@@ -158,4 +161,56 @@ test "rough networks reach second attempts, entries with no receipt and third ro
   expect votes.any(vote => vote.page.positions.any(signed => signed.statement.request.attempt > 1))
   expect runs.any(simulation => simulation.filers.any(filer => filer.stage is :entered(_)))
   expect votes.any(vote => vote.round >= 3)
+}
+
+// Small numbers collide with the run's own windows, rounds and times.
+fn wild_number(edit rng: Rng, limit: Int) -> Int {
+  [Int.min_value(), -1, Int.max_value()].get(rng.below(12)) else rng.below(limit)
+}
+
+// Anything that a server can sign without having heard from another.
+fn wild_message(key: SigningKey, edit rng: Rng) -> Message {
+  (window, round) = (wild_number(edit rng, 6), wild_number(edit rng, 5))
+  request = Request { filing: rng.between(1, 12), attempt: rng.between(1, 2) }
+  time = wild_number(edit rng, 400)
+  stamp = key.sign(Stamp { request, time })
+  report = key.sign(Report { window, round, locked: Page.of([]), prepared: none })
+  phase = [:prepare, Phase.commit][rng.below(2)]
+  vote = Vote { phase, window, round, page: Page.of([]) }
+  messages: List<Message> = [
+    :request(key.sign(request)),
+    :stamp(stamp),
+    :lock(key.sign(Position.of(request, [stamp, stamp, stamp]))),
+    :acknowledgment(key.sign(Place { time, filing: request.filing })),
+    :report(report),
+    :proposal(key.sign(Proposal { window, round, reports: [report, report, report] })),
+    :vote(key.sign(vote)),
+    :decision(votes_by([key.owner.number()], vote)),
+  ]
+  messages[rng.below(messages.size)]
+}
+
+// With no loss, this is the least grace that covers the skew and a filing's three trips.
+test "a liar that also sends whatever it likes can't cost a filing its first attempt" (
+  seed: Int,
+  lie: Lie,
+) {
+  base = rough(seed, if lie is :honest { :mixed } else { lie })
+  skew = (base.clock_offsets.max() else 0) - (base.clock_offsets.min() else 0)
+  var simulation = Simulation(Scenario { ..base, loss: 0, grace: skew + 3 * base.max_delay })
+  var rng = random.stream(seed, 3)
+  for _ in 0..600 {
+    to = [Party.server(rng.between(1, base.charter.servers)), :filer(rng.between(1, 12))][rng.below(
+      2
+    )]
+    message = wild_message(server_key(base.liar), edit rng)
+    simulation.network.schedule(rng.below(600), :delivery(Envelope { to, message }))
+  }
+
+  simulation.play()
+  expect simulation.is_finished() and simulation.broken_rules().is_empty()
+  expect simulation.filers.all(filer => filer.request.attempt == 1)
+  for register in simulation.honest_registers() {
+    expect register.places().sum(page => page.size) == 12
+  }
 }
