@@ -12,6 +12,8 @@ fn broken_by(registers: [Pages]) -> List<Rule> {
   }
 
   auditor.overhear(:stamp(stamp_by(4, Request { filing: 2, attempt: 1 }, 99)), is_honest: false)
+  moved = Position { ..position_at(10, 2).statement, time: 11 }
+  auditor.overhear(:lock(server_key(4).sign(moved)), is_honest: false)
   for (server, entry) in [(1, first), (2, first), (3, first), (1, second), (2, second)] {
     auditor.overhear(:acknowledgment(server_key(server).sign(entry.place())), is_honest: true)
   }

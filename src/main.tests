@@ -40,6 +40,52 @@ test "the register is printed with the evidence for each position" with scenario
   })
 }
 
+test "a late filing is shown with its second attempt, or with no receipt" with scenarios {
+  late = "90 95 --window 100 --grace 0 --delay 10 --skew 10 --lie censor --liar 2"
+  second_attempt = """
+    Window 1, 100 to 199 ms: agreed by S1 S2 S4 in round 2, led by S3
+      #  filing  sent  attempt  time  stamps [median]         acknowledged by
+      1  F2        95        1   102  S3=100 [S1=102] S2=110  S2 S3 S4
+      2  F1        90        2   137  S3=133 [S1=137] S2=143  S1 S2 S4
+
+    """
+  with_tool(() => {
+    expect run_command("{late} --seed 4").stdout.contains(second_attempt)
+    expect run_command("{late} --seed 2").stdout
+      .contains("  1  F1        90        1    94  S1=93 [S3=94] S2=99  no receipt\n")
+  })
+}
+
+test "a run that's cut short shows the honest register that has got furthest" {
+  var uneven_runs = 0
+  for patience in 0..120 {
+    options = Options { times: [5], filings: none, window: 50, grace: 0, delay: 10, patience }
+    run = simulation.run(options.scenario())
+    sizes = run.honest_registers().map(register => register.decisions.size)
+    expect printout.describe(run, []).count("\nWindow ") == sizes.max()
+    if sizes.min() != sizes.max() { uneven_runs += 1 }
+  }
+
+  expect uneven_runs > 0
+}
+
+test "the default grace covers the skew and three trips, and the clocks use the whole skew" {
+  options = Options {
+    times: [],
+    filings: 50,
+    servers: 60,
+    skew: 3,
+    delay: 10,
+    grace: none,
+    patience: none,
+  }
+
+  scenario = options.scenario()
+  expect scenario.grace == 33
+  expect Set.of(scenario.clock_offsets) == Set.of([0, 1, 2, 3])
+  expect scenario.sent_at.size == 50 and scenario.sent_at.is_sorted()
+}
+
 test "a seed repeats its run" with scenarios {
   with_tool(() => {
     first = run_command("--seed 5 --loss 20")
