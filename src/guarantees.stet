@@ -101,7 +101,6 @@ pub proof fn register_is_in_order(notary: Notary, server: Party, windows: Size) 
   if windows > 0 {
     register_is_in_order(notary, server, windows - 1)
     registered_times_are_fair(notary, server, windows - 1)
-    if notary.page(server, windows - 1) is some(page) { page_is_in_order(page) }
   }
 }
 
@@ -201,22 +200,12 @@ proof fn entered_position_is_current(
 
   registered_times_are_fair(notary, server, window)
   place = position.statement.place()
-  prove notary.charter.window_of(place.time) == window
-  prove filer.positions.has(position.statement)
 
   // To give it up, the filer would have had to see another page decided for this window.
   prove every votes in filer.decisions {
     if decides(votes, notary.charter, place) { votes.statement.page.has(place) }
   } by {
     decisions_agree(notary.at(window), votes, notary.decision(server, window))
-  }
-}
-
-proof fn page_is_in_order(page: Page) {
-  claim every j in 0..page.positions.size {
-    every i in 0..j {
-      comes_before(page.positions[i].statement, page.positions[j].statement)
-    }
   }
 }
 
