@@ -10,13 +10,15 @@
   filing's time is always one that a server gave.
 
 ## Rules that must always hold
-1. My filing's time lies between two times that honest servers gave it.
+1. My filing's time lies between two times that honest servers gave it, in the attempt that got it
+   entered.
 2. Once a quorum has acknowledged my filing, it's in its window, at the time they acknowledged.
 3. No server, not even the leader, can move my filing to a position that I didn't sign.
 4. A closed window never changes, and every honest server has the same page for it.
 5. The register is in order of time, and equal times are in order of filing number.
 6. My filing is never entered twice. One lying server can't keep it out, so long as the grace period
    covers the clocks' skew and the network's delay.
+7. No message from a lying server can crash an honest server or a filer.
 
 ## Other rules
 - Random filings are numbered in the order that they're sent.

@@ -64,25 +64,50 @@ Of n servers, f = (n - 1) / 3 may lie, and n - f make a quorum.
    stalls, the next one takes over (`agreement`).
 
 Those names are modules in src/. `clerk` has the rules for what a server may sign about a window,
-and `safety` proves what follows from them. The simulator is `simulation`, `network`, `liar`,
-`audit` and `signing`.
+`safety` proves what follows for that window, and `guarantees` proves what follows for the
+registers. The simulator is `simulation`, `network`, `liar`, `audit` and `signing`.
 
 ## What's proved, and what's tested
 
-**Proved,** for four or more servers of which fewer than a third lie, whatever the liars sign and
-whatever the clocks and the network do:
+**Proved of every honest server's register,** for four or more servers of which fewer than a third
+lie, whatever the liars sign and whatever the clocks and the network do:
 
-- A time on a decided page lies between two that honest servers gave that filing, and inside that
-  page's window. The filing's own filer signed it.
-- A filing that a quorum acknowledged is on any page that's decided for its window, at that time.
-- Any two decisions of a window have the same page, and a server never changes or removes a page
-  that's in its register.
-- A page is in order of time, and equal times are in order of filing number.
+- A filing's time lies between two that honest servers gave that attempt, and inside its page's
+  window. The filing's own filer signed it.
+- A filing that a quorum acknowledged is on its window's page, at that time, once the register has
+  that page. So is one whose filer took its place as final with no receipt.
+- Any two registers that have a page for a window have the same one.
+- The whole register is in order of time, and equal times are in order of filing number.
+- A filing is never entered twice, and never at a place that its filer has given up.
 
-The first three assume that signatures can't be forged, and that an honest server uses just one
-clerk for each window. There's no real cryptography. The compiler keeps any other module from
-building a signature, and lets only the simulator hand out keys.
+**Where those proofs stop.** They assume that signatures can't be forged: whatever bears an honest
+party's signature is something that it remembers signing. There's no real cryptography. The compiler
+keeps any other module from building a signature, and lets only the simulator hand out keys. What's
+said of a filer assumes that this filer is honest. None of them says that a register ever grows.
 
-**Only tested:** that a server keeps to one clerk for each window; that windows do get decided and
-filings do get in, once each; the filer's rules; and the simulator and its printout. Every run is
-also audited against the messages that were really sent.
+**Proved of each party,** whatever it's sent:
+
+- A server remembers every stamp, acknowledgment, report and vote that it sends, and keeps one clerk
+  for each window. A filer remembers every position that it sends.
+- A server never changes or removes a page that's in its register.
+- A stamp is what the server's clock read when the filer's own request first reached it.
+- A clerk acknowledges every valid position while its window is open, and votes for the first valid
+  proposal and the first certificate of its current round. A register keeps the first decision of
+  each window. Passing messages on to the clerk and the register is only tested.
+- A filer gives up a position only when a quorum has decided that window without it, and then it
+  always starts again. A place that it takes as final never changes.
+- Handling a message never crashes a server, or a filer whose count of attempts fits in 64 bits.
+  That doesn't cover memory: a liar can make a server keep any number of votes and windows.
+
+It's also proved that the command exits with 0 only if the audit found no broken rule.
+
+**Only tested:**
+
+- That windows do get decided and filings do get in, with one liar. The tests add lost messages, too
+  little grace, and a liar that sends random messages.
+- How a filer gathers its stamps and acknowledgments, and when a server closes a window, sends again
+  or gives up on a leader.
+- The simulator, which has to give each key to one party and each server its own clock; the audit;
+  and the printout.
+
+**Checked at run time:** every run is audited against the messages that were really sent.
