@@ -78,7 +78,8 @@ lie, whatever the liars sign and whatever the clocks and the network do:
   that page. So is one whose filer took its place as final with no receipt.
 - Any two registers that have a page for a window have the same one.
 - The whole register is in order of time, and equal times are in order of filing number.
-- A filing is never entered twice, and never at a place that its filer has given up.
+- A filing is never entered twice. It can only be at the place that its filer is asking for, or has
+  taken as final.
 
 **Where those proofs stop.** They assume that signatures can't be forged: whatever bears an honest
 party's signature is something that it remembers signing. There's no real cryptography. The compiler
@@ -94,8 +95,8 @@ said of a filer assumes that this filer is honest. None of them says that a regi
 - A clerk acknowledges every valid position while its window is open, and votes for the first valid
   proposal and the first certificate of its current round. A register keeps the first decision of
   each window. Passing messages on to the clerk and the register is only tested.
-- A filer gives up a position only when a quorum has decided that window without it, and then it
-  always starts again. A place that it takes as final never changes.
+- A filer gives up a position only when a quorum has decided that window without it, and always
+  starts again once it's shown that. A place that it takes as final never changes.
 - Handling a message never crashes a server, or a filer whose count of attempts fits in 64 bits.
   That doesn't cover memory: a liar can make a server keep any number of votes and windows.
 

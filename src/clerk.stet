@@ -43,6 +43,8 @@ pub type Clerk {
   }
   // It forgets nothing that it signed.
   claim every method { @continues(old self) }
+  // It can't get out of signing by moving to another round.
+  claim every method except [enter_round] { @round == old @round }
   // The real fields sum up that history.
   claim @round >= 0 and every report in @reports { 1 <= report.round <= @round }
   claim every place in @acknowledged {

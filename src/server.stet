@@ -92,6 +92,10 @@ pub fn Server.on_message(edit self, message: Message, clock: Int, edit outbox: O
   ]
 
   // A stamp has the time on its clock when the filer's own request first arrived.
+  claim if message is :request(signed) and signed.signer == :filer(signed.statement.filing) {
+    @stamped_at.has(signed.statement)
+  }
+
   claim every request, time in @stamped_at {
     (old @stamped_at).has(request)
       or (time == clock
