@@ -59,7 +59,7 @@ test "a lone server repeats its report, and gives up on a round only after a quo
   expect agreement.clerk.round == 2
 }
 
-test "each round is given a heartbeat longer than the last, and only its own messages are repeated" {
+test "each round lasts a heartbeat longer than the last, and repeats only its own messages" {
   var agreement = first_server(), outbox = Outbox {}
   for (round, beats) in [(1, 4), (2, 5), (3, 6)] {
     agreement.hear_reports([2, 3, 4], round, edit outbox)
