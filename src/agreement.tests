@@ -96,3 +96,22 @@ test "a liar can't close a window with the reports of another" {
   agreement.on_proposal(server_key(2).sign(proposal), edit outbox)
   expect agreement.clerk.is_open() and outbox.envelopes.is_empty()
 }
+
+test "a liar can't fill a server's memory with votes for other pages and rounds" {
+  var agreement = first_server(), outbox = Outbox {}
+  vote = certificate(each(:prepare, :commit), 1, page_with([])).statement
+  _ = agreement.on_vote(server_key(2).sign(vote), edit outbox)
+  kept = agreement.votes
+  for n in 2..100 {
+    for junk in [
+      Vote { ..vote, page: page_with([n]) },
+      Vote { ..vote, round: n },
+      Vote { ..vote, round: 2 - n },
+      Vote { ..vote, window: n },
+    ] {
+      _ = agreement.on_vote(server_key(2).sign(junk), edit outbox)
+    }
+  }
+
+  expect agreement.votes == kept
+}

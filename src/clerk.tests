@@ -42,3 +42,9 @@ test "a vote to commit needs this round's certificate, which later reports then 
   expect clerk.vote_to_commit(prepared) is none
   expect clerk.enter_round(5).statement == report_of(5, [], prepared)
 }
+
+test "a position that's sent again is acknowledged again, and kept once" {
+  var clerk = Clerk(server_key(1), four, 0)
+  for _ in 0..100 { expect clerk.acknowledge(position_at(7, 7)) is not none }
+  expect clerk.locked.size == 1
+}

@@ -2,6 +2,7 @@ import ./ballot { Proposal, Report }
 import ./fixtures {
   decision_of, filer_key, four, mail_for, position_at, report_of, server_key, stamp_by,
 }
+import ./position { Position }
 
 fn first_server() -> Server { Server(server_key(1), four, grace: 30) }
 
@@ -63,4 +64,22 @@ test "a server stops working on a window once it's told the decision" {
   expect server.sent_at(130) is [:report(_)]
   _ = server.replies(:server(2), :decision(decision_of(0, [])))
   expect server.sent_at(131).is_empty()
+}
+
+test "a liar can't fill a server's memory with windows that never were" {
+  var server = first_server()
+  liar = server_key(2)
+  first = each(-100, 1)
+  for window in first..first + 100 {
+    request = Request { filing: 1, attempt: 1 }
+    messages: List<Message> = [
+      :lock(liar.sign(Position { request, time: window * 100, stamps: [] })),
+      :report(liar.sign(Report { ..report_of(1, []), window })),
+      :proposal(liar.sign(Proposal { window, round: 1, reports: [] })),
+      :vote(liar.sign(decision_of(window, []).statement)),
+    ]
+    for message in messages { _ = server.replies(:server(2), message) }
+  }
+
+  expect server.undecided.size == 0
 }
