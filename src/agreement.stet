@@ -4,6 +4,7 @@ import ./ballot { Proposal, Report, Vote, is_certificate }
 import ./charter { Charter }
 import ./clerk { Clerk }
 import ./message { Message, Outbox }
+import ./page { Page }
 import ./position { Position }
 import ./signing { Cosigned, Party, Signed, SigningKey, Tally }
 
@@ -22,6 +23,21 @@ pub type Agreement {
   // It keeps the clerk that it began with.
   claim every method { @clerk.continues(old @clerk) }
   claim every message in @sent_this_round { may_send(@clerk, message) }
+  // However much a liar sends, it keeps one report from each server, and one vote for each phase of
+  // the rounds up to the next.
+  claim every signer, _ in @latest_reports { @clerk.charter.is_server(signer) }
+  claim every signer: Party {
+    every vote: Vote {
+      if @votes.has(signer, vote) {
+        @clerk.charter.is_server(signer)
+          and vote.window == @clerk.window
+          and 1 <= vote.round <= @clerk.round + 1
+          and every page: Page {
+            if @votes.has(signer, Vote { ..vote, page }) { page == vote.page }
+          }
+      }
+    }
+  }
 
 // Each acknowledgment, report and vote has to be one that the clerk signed, for its own window. A
 // proposal needs no rules, since servers check it as if it came from a liar.

@@ -45,6 +45,8 @@ pub type Clerk {
   claim every method { @continues(old self) }
   // It can't get out of signing by moving to another round.
   claim every method except [enter_round] { @round == old @round }
+  // A position that's sent again takes no more room.
+  claim @locked.all_distinct(position => position.statement.place())
   // The real fields sum up that history.
   claim @round >= 0 and every report in @reports { 1 <= report.round <= @round }
   claim every place in @acknowledged {

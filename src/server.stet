@@ -5,6 +5,7 @@ import ./ballot { Vote }
 import ./charter { Charter }
 import ./clerk { Clerk }
 import ./message { Message, Outbox }
+import ./page { belongs_in }
 import ./position { Request, Stamp }
 import ./register { Register }
 import ./signing { Cosigned, Party, Signed, SigningKey }
@@ -102,6 +103,14 @@ pub fn Server.on_message(edit self, message: Message, clock: Int, edit outbox: O
         and message is :request(signed)
         and signed.statement == request
         and signed.signer == :filer(request.filing))
+  }
+
+  // A liar can't make up windows for it to keep. It takes one up only if its own clock, its
+  // register or a quorum's stamps have got that far.
+  claim every window, _ in @undecided {
+    (old @undecided).has(window)
+      or 0 <= window <= max(@charter.window_of(clock), old @register.decisions.size)
+      or (message is :lock(position) and belongs_in(position, @charter, window))
   }
 
   match message {
