@@ -18,7 +18,8 @@
 5. The register is in order of time, and equal times are in order of filing number.
 6. My filing is never entered twice. One lying server can't keep it out, so long as the grace period
    covers the clocks' skew and the network's delay.
-7. No message from a lying server can crash an honest server or a filer.
+7. No message from a lying server can crash an honest server or a filer, and no number of them can
+   fill its memory.
 
 ## Other rules
 - Random filings are numbered in the order that they're sent.
@@ -28,7 +29,8 @@
 - A filing that reached too few servers for a receipt may still be on its page. It's then shown with
   "no receipt", as is one whose acknowledgments were lost.
 - Servers look at their clocks once in each round trip, so a window may close that much late. A
-  server also closes it early if more servers than could be lying have already done so.
+  server also closes it early if more servers than could be lying have already done so, provided
+  that the window has begun by its own clock or is next in its register.
 - Empty windows are agreed on and printed too, so the register has no gaps.
 - A run ends when every honest server's register has every filing. It gives up `--patience` after
   the last filing is sent, which by default is 20 × (window + grace + skew + 100 × delay). Heavy

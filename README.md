@@ -98,7 +98,10 @@ said of a filer assumes that this filer is honest. None of them says that a regi
 - A filer gives up a position only when a quorum has decided that window without it, and always
   starts again once it's shown that. A place that it takes as final never changes.
 - Handling a message never crashes a server, or a filer whose count of attempts fits in 64 bits.
-  That doesn't cover memory: a liar can make a server keep any number of votes and windows.
+- A liar can't pile things up in a server's memory. The server takes up only windows that its clock,
+  its register or a quorum's stamps have reached. In each it keeps one lock for a place, and from
+  each server one report and two votes a round, up to the next round. The size of a single message
+  has no limit.
 
 It's also proved that the command exits with 0 only if the audit found no broken rule.
 

@@ -1,6 +1,6 @@
 // Keeps one server's work on one window moving: when to propose, to send again, and to give up on a
 // leader. What's safe to sign is left to the clerk.
-import ./ballot { Proposal, Report, Vote, is_certificate }
+import ./ballot { Phase, Proposal, Report, Vote, is_certificate }
 import ./charter { Charter }
 import ./clerk { Clerk }
 import ./message { Message, Outbox }
@@ -17,6 +17,7 @@ pub type Agreement {
   pub readonly clerk: Clerk,
   latest_reports: Map<Party, Signed<Report>> = Map(),
   votes: Tally<Vote> = Tally(),
+  first_choices: Map<(Party, Int, Phase), Page> = Map(),  // by voter, round and phase
   sent_this_round: List<Message> = [],
   beats_waited: Int = 0,
 }
@@ -26,15 +27,14 @@ pub type Agreement {
   // However much a liar sends, it keeps one report from each server, and one vote for each phase of
   // the rounds up to the next.
   claim every signer, _ in @latest_reports { @clerk.charter.is_server(signer) }
+  claim every (signer, round, _), _ in @first_choices {
+    @clerk.charter.is_server(signer) and 1 <= round <= @clerk.round + 1
+  }
   claim every signer: Party {
     every vote: Vote {
       if @votes.has(signer, vote) {
-        @clerk.charter.is_server(signer)
-          and vote.window == @clerk.window
-          and 1 <= vote.round <= @clerk.round + 1
-          and every page: Page {
-            if @votes.has(signer, Vote { ..vote, page }) { page == vote.page }
-          }
+        vote.window == @clerk.window
+          and @first_choices.get((signer, vote.round, vote.phase)) == vote.page
       }
     }
   }
@@ -93,7 +93,12 @@ pub fn Agreement.on_proposal(edit self, signed: Signed<Proposal>, edit outbox: O
 pub fn Agreement.on_vote(edit self, vote: Signed<Vote>, edit outbox: Outbox) -> Cosigned<Vote>? {
   claim outbox.adds_only(old outbox, sent => may_send(@clerk, sent))
 
-  if not @clerk.charter.is_server(vote.signer) { return none }
+  Vote { phase, window, round, page } = vote.statement
+  if not @clerk.charter.is_server(vote.signer) or window != @clerk.window { return none }
+
+  // A vote can overtake the reports that start its round. One from further ahead will come again.
+  if round < 1 or round - 1 > @clerk.round { return none }
+  if @first_choices.get_or_insert((vote.signer, round, phase), page) != page { return none }
   votes = @votes.add(vote)
   if is_certificate(votes, @clerk.charter, @clerk.window, :commit) { return votes }
   if @clerk.vote_to_commit(votes) is some(commit) { @announce(:vote(commit), edit outbox) }

@@ -115,3 +115,16 @@ test "a liar can't fill a server's memory with votes for other pages and rounds"
 
   expect agreement.votes == kept
 }
+
+test "votes that overtake their round's reports count when one of them comes again" {
+  var agreement = first_server(), outbox = Outbox {}
+  vote = certificate(:prepare, 1, page_with([1])).statement
+  for server in 2..=4 {
+    _ = agreement.on_vote(server_key(server).sign(vote), edit outbox)
+  }
+
+  agreement.close(edit outbox)
+  _ = agreement.on_vote(server_key(2).sign(vote), edit outbox)
+  expect mail_for(:server(2), edit outbox).last()
+    == :vote(server_key(1).sign(Vote { ..vote, phase: :commit }))
+}

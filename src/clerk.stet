@@ -11,7 +11,7 @@ pub type Clerk {
   pub readonly charter: Charter,
   pub readonly window: Int,
   pub readonly round: Int = 0,  // 0 while the window is open
-  locked: List<Signed<Position>> = [],
+  locked: Map<Place, Signed<Position>> = Map(),
   last_voted_round: Int = 0,
   prepared: Cosigned<Vote>? = none,
 
@@ -46,13 +46,11 @@ pub type Clerk {
   // It can't get out of signing by moving to another round.
   claim every method except [enter_round] { @round == old @round }
   // A position that's sent again takes no more room.
-  claim @locked.all_distinct(position => position.statement.place())
+  claim every place, position in @locked { position.statement.place() == place }
   // The real fields sum up that history.
   claim @round >= 0 and every report in @reports { 1 <= report.round <= @round }
-  claim every place in @acknowledged {
-    any position in @locked { position.statement.place() == place }
-  }
-  claim every position in @locked { belongs_in(position, @charter, @window) }
+  claim every place in @acknowledged { @locked.has(place) }
+  claim every _, position in @locked { belongs_in(position, @charter, @window) }
   claim every accepted in @accepted { accepted.proposal.round <= @last_voted_round }
   claim @last_voted_round <= @round
   claim @last_voted_round == 0
@@ -95,7 +93,7 @@ pub fn Clerk.acknowledge(edit self, position: Signed<Position>) -> Signed<Place>
 
   if not @is_open() or not belongs_in(position, @charter, @window) { return none }
   place = position.statement.place()
-  @locked.push(position)
+  @locked[place] = position
   @acknowledged = proof_only(@acknowledged + [place])
   @key.sign(place)
 }
@@ -109,7 +107,7 @@ pub fn Clerk.enter_round(edit self, round: Int) -> Signed<Report> {
   claim @round == round and result.statement.round == round and result.statement.window == @window
   claim result.statement.is_valid(@charter)
 
-  report = Report { window: @window, round, locked: Page.of(@locked), prepared: @prepared }
+  report = Report { window: @window, round, locked: Page.of(@locked.values()), prepared: @prepared }
   @round = round
   @reports = proof_only(@reports + [report])
   @key.sign(report)

@@ -118,20 +118,24 @@ pub fn Server.on_message(edit self, message: Message, clock: Int, edit outbox: O
     :lock(position) => {
       window = @charter.window_of(position.statement.time)
       @send_decision(window, position.signer, edit outbox)
+      if not belongs_in(position, @charter, window) { return }
       @if_undecided(window, (edit agreement) => agreement.on_lock(position, edit outbox))
     }
     :report(report) => {
       window = report.statement.window
       @send_decision(window, report.signer, edit outbox)
+      if not @has_reached(window, clock) { return }
       @if_undecided(window, (edit agreement) => agreement.on_report(report, edit outbox))
     }
     :proposal(proposal) => {
       window = proposal.statement.window
+      if not @has_reached(window, clock) { return }
       @if_undecided(window, (edit agreement) => agreement.on_proposal(proposal, edit outbox))
     }
     :vote(vote) => {
       var decision: Cosigned<Vote>? = none
       window = vote.statement.window
+      if not @has_reached(window, clock) { return }
       @if_undecided(window, (edit agreement) => { decision = agreement.on_vote(vote, edit outbox) })
       if decision is some(votes) { @decide(votes) }
     }
@@ -165,6 +169,12 @@ fn Server.stamp(edit self, signed: Signed<Request>, clock: Int, edit outbox: Out
   if signed.signer != :filer(request.filing) { return }
   time = @stamped_at.get_or_insert(request, clock)
   outbox.send(signed.signer, :stamp(@key.sign(Stamp { request, time })))
+}
+
+// An honest server that's further ahead sends its messages again, so they can be dropped for now.
+// The register's next window is always taken up, so that a slow clock can't hold up the others.
+fn Server.has_reached(self, window: Int, clock: Int) -> Bool {
+  0 <= window <= max(@charter.window_of(clock), @register.decisions.size)
 }
 
 // A decided window must never get a new agreement, whose clerk wouldn't know what the old one

@@ -83,3 +83,17 @@ test "a liar can't fill a server's memory with windows that never were" {
 
   expect server.undecided.size == 0
 }
+
+test "others can close a window early once it has begun, or is next in the register" {
+  var server = first_server()
+  _ = server.replies(:server(2), :decision(decision_of(0, [])))
+  (window, clock, is_joined) = each((1, 0, true), (2, 199, false), (2, 200, true))
+  report = Report { ..report_of(1, []), window }
+  _ = server.replies(:server(2), :report(server_key(2).sign(report)), clock)
+  sent = server.replies(:server(2), :report(server_key(3).sign(report)), clock)
+  expect sent == if is_joined { [:report(server_key(1).sign(report))] } else { [] }
+}
+
+test "a filing is acknowledged even if its window is far ahead of this server's clock" {
+  expect first_server().replies(:filer(7), :lock(position_at(900, 7))) is [:acknowledgment(_)]
+}
