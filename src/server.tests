@@ -97,3 +97,9 @@ test "others can close a window early once it has begun, or is next in the regis
 test "a filing is acknowledged even if its window is far ahead of this server's clock" {
   expect first_server().replies(:filer(7), :lock(position_at(900, 7))) is [:acknowledgment(_)]
 }
+
+test "a server that's 1,000 windows ahead of the others doesn't repeat them all" {
+  var server = first_server()
+  expect server.sent_at(100_030).size == 1000
+  expect server.sent_at(100_031).size == 1
+}

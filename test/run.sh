@@ -17,3 +17,15 @@ check_run 20000 --span 600000 --loss 20
 check_run 20000 --span 400
 check_run 200 --servers 31 --liar 2 --loss 10
 check_run 500 --window 100 --grace 0 --loss 40
+
+# Checks that a long run takes only seconds, and exits with the given code.
+check_quick() {
+  expected=$1
+  shift
+  code=0
+  timeout 20 "$PROGRAM" "$@" > out 2> errors || code=$?
+  [ "$code" = "$expected" ] || { echo "$*: exited with $code"; exit 1; }
+}
+
+check_quick 0 --skew 3600000
+check_quick 1 --loss 100 --window 1
