@@ -1,6 +1,7 @@
+import random
 import ./ballot { Proposal, Report }
 import ./fixtures {
-  decision_of, filer_key, four, mail_for, position_at, report_of, server_key, stamp_by,
+  decision_of, filer_key, four, mail_for, position_at, report_of, server_key, stamp_by, votes_by,
 }
 import ./position { Position }
 
@@ -102,4 +103,41 @@ test "a server that's 1,000 windows ahead of the others doesn't repeat them all"
   var server = first_server()
   expect server.sent_at(100_030).size == 1000
   expect server.sent_at(100_031).size == 1
+}
+
+test "a server repeats its next window and those that a quorum has got to, and no others" (
+  seed: Int,
+) {
+  var rng = random.new(seed)
+  charter = Charter { ..four, servers: rng.between(4, 10) }
+  var server = Server(server_key(1), charter, grace: 0)
+  expect server.sent_at(2000).size == 20
+
+  decided = rng.below(10)
+  everyone = List.filled_by(charter.servers, i => i + 1)
+  for window in 0..decided {
+    _ = server.replies(:server(2), :decision(votes_by(everyone, decision_of(window, []).statement)))
+  }
+
+  // A server at -1 hasn't got to any window, and server 2 is a liar.
+  var reached = everyone.map(_ => rng.between(-1, 19))
+  reached[1] = [Int.min_value(), 19, Int.max_value()][rng.below(3)]
+  for i, furthest in reached {
+    // An older report may arrive last, and a filer's doesn't count.
+    for window in [furthest, min(furthest, 0)] {
+      report = Report { ..report_of(1, []), window }
+      for key in [server_key(i + 1), filer_key(i + 1)] {
+        _ = server.replies(:server(2), :report(key.sign(report)), 2000)
+      }
+    }
+  }
+
+  repeated = Set.of(server.sent_at(2000).filter_map(message => {
+    if message is :report(report) { some(report.statement.window) } else { none }
+  }))
+
+  for window in 0..20 {
+    has_quorum = reached.count(furthest => furthest >= window) >= charter.quorum()
+    expect repeated.has(window) == (window == decided or (window > decided and has_quorum))
+  }
 }
