@@ -31,6 +31,8 @@
 - Servers look at their clocks once in each round trip, so a window may close that much late. A
   server also closes it early if more servers than could be lying have already done so, provided
   that the window has begun by its own clock or is next in its register.
+- A server sends its messages again only for its register's next window, and for those that a quorum
+  has got to.
 - Empty windows are agreed on and printed too, so the register has no gaps.
 - A run ends when every honest server's register has every filing. It gives up `--patience` after
   the last filing is sent, which by default is 20 × (window + grace + skew + 100 × delay). Heavy

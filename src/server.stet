@@ -16,6 +16,7 @@ pub type Server {
   grace: Int,  // how long a window stays open after its end, for locks that are on their way
   stamped_at: Map<Request, Int> = Map(),
   next_to_close: Int = 0,
+  furthest_reported: Map<Party, Int> = Map(),  // the latest window that each server has closed
   undecided: Map<Int, Agreement> = Map(),
   pub readonly register: Register,
 
@@ -29,6 +30,7 @@ pub type Server {
   claim every pub method {
     every request, time in old @stamped_at { @stamped_at.get(request) == time }
   }
+  claim every signer, _ in @furthest_reported { @charter.is_server(signer) }
   // Its parts go by its own charter, and a clerk retires only once its window is decided.
   claim @register.charter == @charter
   claim every window, agreement in @undecided {
@@ -123,6 +125,7 @@ pub fn Server.on_message(edit self, message: Message, clock: Int, edit outbox: O
     }
     :report(report) => {
       window = report.statement.window
+      @note_progress(report.signer, window)
       @send_decision(window, report.signer, edit outbox)
       if not @has_reached(window, clock) { return }
       @if_undecided(window, (edit agreement) => agreement.on_report(report, edit outbox))
@@ -149,10 +152,10 @@ pub fn Server.on_heartbeat(edit self, clock: Int, edit outbox: Outbox) {
   claim never uses SigningKey.sign except [Clerk.enter_round]
   claim @register.decisions == old @register.decisions and @stamped_at == old @stamped_at
 
-  for _, edit agreement in @undecided {
+  for window in @register.decisions.size..@frontier() + 1 {
     invariant @keeps_clerks_of(old self), outbox.adds_only(old outbox, sent => @stands_by(sent))
 
-    agreement.on_heartbeat(edit outbox)
+    if edit @undecided.get(window) is some(agreement) { agreement.on_heartbeat(edit outbox) }
   }
 
   while @next_to_close < @charter.window_of(clock - @grace) {
@@ -169,6 +172,19 @@ fn Server.stamp(edit self, signed: Signed<Request>, clock: Int, edit outbox: Out
   if signed.signer != :filer(request.filing) { return }
   time = @stamped_at.get_or_insert(request, clock)
   outbox.send(signed.signer, :stamp(@key.sign(Stamp { request, time })))
+}
+
+fn Server.note_progress(edit self, signer: Party, window: Int) {
+  if not @charter.is_server(signer) { return }
+  edit furthest = @furthest_reported.get_or_insert(signer, window)
+  furthest = max(furthest, window)
+}
+
+// The last window that's worth repeating: the register's next, or the latest that a quorum has got
+// to. A server that's ahead or cut off would otherwise repeat an ever longer backlog.
+fn Server.frontier(self) -> Int {
+  latest_first = @furthest_reported.values().sorted().reversed()
+  max(latest_first.get(@charter.quorum() - 1) else 0, @register.decisions.size)
 }
 
 // An honest server that's further ahead sends its messages again, so they can be dropped for now.
