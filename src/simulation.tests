@@ -214,3 +214,19 @@ test "a liar that also sends whatever it likes can't cost a filing its first att
     expect register.places().sum(page => page.size) == 12
   }
 }
+
+// A run that plays out its waits would take hours.
+test "waiting takes no work, however long the windows and the grace are" (seed: Int, lie: Lie) {
+  base = rough(seed, lie)
+  var rng = random.stream(seed, 3)
+  window_length = rng.between(1, 1_000_000_000_000)
+  simulation = run(Scenario {
+    ..base,
+    charter: Charter { ..base.charter, window_length },
+    sent_at: base.sent_at.map(_ => rng.below(3 * window_length)),
+    grace: rng.between(1000, 1000 + 3 * window_length),
+    patience: 60_000 + 10 * window_length,
+  })
+
+  expect simulation.is_finished() and simulation.broken_rules().is_empty()
+}
