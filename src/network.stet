@@ -6,7 +6,8 @@ import ./signing { Party }
 pub type Delay = Int where it >= 1
 pub type Percent = Int where 0 <= it <= 100
 
-pub type Event = delivery(Envelope) | heartbeat(Party)
+// All the servers' heartbeats come together.
+pub type Event = delivery(Envelope) | server_heartbeat | filer_heartbeat(filing: Int)
 
 // The serial number settles ties, so that a seed always gives the same run.
 type Scheduled { time: Int, serial: Int, event: Event }
@@ -32,9 +33,12 @@ pub fn Network.send(edit self, from: Party, take envelope: Envelope) {
   }
 }
 
-// Heartbeats are just over a round trip apart.
-pub fn Network.schedule_heartbeat(edit self, party: Party) {
-  @schedule(@now + 2 * @max_delay + 1, :heartbeat(party))
+// Heartbeats are just over a round trip apart. This skips to the last one before `idle_until`, but
+// never past another event, which might end the idleness.
+pub fn Network.schedule_heartbeat(edit self, take heartbeat: Event, idle_until: Int = 0) {
+  period = 2 * @max_delay + 1
+  quiet_until = min(idle_until, @queue.peek()?.time else idle_until)
+  @schedule(@now + period * max((quiet_until - @now - 1) / period, 1), heartbeat)
 }
 
 pub fn Network.schedule(edit self, time: Int, take event: Event) {

@@ -166,6 +166,15 @@ pub fn Server.on_heartbeat(edit self, clock: Int, edit outbox: Outbox) {
   }
 }
 
+// Heartbeats do nothing until its clock reads this, unless a message comes first.
+pub fn Server.idle_until(self, clock: Int) -> Int {
+  for window in @register.decisions.size..=@frontier() {
+    if @undecided.get(window) is some(agreement) and not agreement.clerk.is_open() { return clock }
+  }
+
+  (@next_to_close + 1) * @charter.window_length + @grace
+}
+
 // Only the filer can ask, so no server can have a filing stamped ahead of time.
 fn Server.stamp(edit self, signed: Signed<Request>, clock: Int, edit outbox: Outbox) {
   request = signed.statement

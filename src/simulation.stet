@@ -46,7 +46,11 @@ fn Simulation.play(edit self) {
   while not @is_finished() and @network.next_event(deadline) is some(event) {
     match event {
       :delivery(envelope) => @deliver(envelope)
-      :heartbeat(party) => @beat(party)
+      :server_heartbeat => {
+        @beat_servers()
+        @network.schedule_heartbeat(event, @servers_idle_until())
+      }
+      :filer_heartbeat(filing) => @beat_filer(filing)
     }
   }
 }
@@ -57,13 +61,13 @@ fn Simulation.new(scenario: Scenario) -> Simulation {
   var servers = List<Server>(), filers = List<Filer>()
   for number in 1..=charter.servers {
     servers.push(Server(issue_key(:server(number)), charter, scenario.grace))
-    network.schedule(0, :heartbeat(:server(number)))
   }
 
+  network.schedule(0, :server_heartbeat)
   for index, time in scenario.sent_at {
     filing = index + 1
     filers.push(Filer(issue_key(:filer(filing)), charter, filing))
-    network.schedule(time, :heartbeat(:filer(filing)))
+    network.schedule(time, :filer_heartbeat(filing))
   }
 
   liar = Liar(issue_key(:server(scenario.liar)), scenario.lie, random.stream(scenario.seed, 2))
@@ -120,18 +124,38 @@ fn Simulation.deliver(edit self, envelope: Envelope) {
   @post(envelope.to, outbox)
 }
 
-fn Simulation.beat(edit self, party: Party) {
-  var outbox = Outbox {}
-  match party {
-    :server(number) => @servers[number - 1].on_heartbeat(@clock(number), edit outbox)
-    :filer(filing) => {
-      if @filers[filing - 1].final_place() is not none { return }
-      @filers[filing - 1].ask(edit outbox)
-    }
+// A silent liar gets no heartbeats. It can't ask for a decision that it missed, so it would work on
+// that window for the rest of the run, with nobody to hear.
+fn Simulation.is_silent(self, server: Int) -> Bool {
+  server == @scenario.liar and @scenario.lie is :silent
+}
+
+fn Simulation.beat_servers(edit self) {
+  for number in 1..=@servers.size {
+    if @is_silent(number) { continue }
+    var outbox = Outbox {}
+    @servers[number - 1].on_heartbeat(@clock(number), edit outbox)
+    @post(:server(number), outbox)
+  }
+}
+
+// This is in true time.
+fn Simulation.servers_idle_until(self) -> Int {
+  var earliest = Int.max_value()
+  for i, server in @servers {
+    if @is_silent(i + 1) { continue }
+    earliest = min(earliest, server.idle_until(@clock(i + 1)) - @scenario.clock_offsets[i])
   }
 
-  @post(party, outbox)
-  @network.schedule_heartbeat(party)
+  earliest
+}
+
+fn Simulation.beat_filer(edit self, filing: Int) {
+  if @filers[filing - 1].final_place() is not none { return }
+  var outbox = Outbox {}
+  @filers[filing - 1].ask(edit outbox)
+  @post(:filer(filing), outbox)
+  @network.schedule_heartbeat(:filer_heartbeat(filing))
 }
 
 fn Simulation.post(edit self, from: Party, take outbox: Outbox) {

@@ -230,3 +230,35 @@ test "waiting takes no work, however long the windows and the grace are" (seed: 
 
   expect simulation.is_finished() and simulation.broken_rules().is_empty()
 }
+
+// A slow model of `play`, which skips nothing.
+fn Simulation.play_every_heartbeat(edit self) {
+  while not @is_finished() and @network.next_event(deadline: 1_000_000) is some(event) {
+    match event {
+      :delivery(envelope) => @deliver(envelope)
+      :server_heartbeat => {
+        @beat_servers()
+        @network.schedule_heartbeat(event)
+      }
+      :filer_heartbeat(filing) => @beat_filer(filing)
+    }
+  }
+}
+
+test "skipping idle heartbeats changes nothing in a run" (seed: Int, lie: Lie) {
+  base = rough(seed, lie)
+  scenario = Scenario {
+    ..base,
+    charter: Charter { ..base.charter, window_length: 10 * base.charter.window_length },
+    sent_at: base.sent_at[..4].map(time => 10 * time),
+    clock_offsets: base.clock_offsets.map(offset => 5 * offset),
+    grace: 5 * base.grace,
+  }
+
+  simulation = run(scenario)
+  var model = Simulation(scenario)
+  model.play_every_heartbeat()
+  expect simulation.is_finished() and simulation.network.now == model.network.now
+  expect simulation.honest_registers().map(register => register.decisions)
+    == model.honest_registers().map(register => register.decisions)
+}

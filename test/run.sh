@@ -31,3 +31,4 @@ check_quick 0 --skew 3600000
 check_quick 1 --loss 100 --window 1
 check_quick 0 --window 86400000 --span 2592000000 --delay 1
 check_quick 0 0 1000000000000 --window 1000000000000 --grace 1000000000000
+check_quick 0 --lie silent --loss 30 --span 14400000
