@@ -130,7 +130,7 @@ fn rough(seed: Int, lie: Lie) -> Scenario {
     grace: rng.between(20, 60),
     max_delay: rng.between(1, 20),
     loss: rng.below(55),
-    patience: 60_000,
+    patience: 1_000_000,
     liar: rng.between(1, servers),
     lie,
     seed,
@@ -151,6 +151,12 @@ test "on a rough network, every filing is entered once, where its filer was told
     expect register.places().flat_map(page => page)
       == told.sorted_by(place => (place.time, place.filing))
   }
+}
+
+test "a filing that's late time after time gets in at last" {
+  simulation = run(rough(-18, :silent))
+  expect simulation.filers.any(filer => filer.request.attempt >= 20)
+  expect simulation.is_finished() and simulation.broken_rules().is_empty()
 }
 
 test "rough networks reach second attempts, entries with no receipt and third rounds" {
@@ -225,7 +231,7 @@ test "waiting takes no work, however long the windows and the grace are" (seed: 
     charter: Charter { ..base.charter, window_length },
     sent_at: base.sent_at.map(_ => rng.below(3 * window_length)),
     grace: rng.between(1000, 1000 + 3 * window_length),
-    patience: 60_000 + 10 * window_length,
+    patience: base.patience + 10 * window_length,
   })
 
   expect simulation.is_finished() and simulation.broken_rules().is_empty()
