@@ -2,10 +2,13 @@
 
 ## Open questions
 - **May a filer lie?** The spec names one lying server, so filers are taken to be honest. A filer
-  who signed two positions for one filing could be entered at both.
+  who signs two positions for one filing is entered at both, and only the audit notices.
 - **What happens to a filing that misses its window?** The spec doesn't say. Its filer waits for
   that window's agreed page. If the filing isn't on it, the filer starts again with new timestamps,
-  and so loses its earlier priority.
+  and so loses its earlier priority. The default grace allows for no loss, so with `--loss` a liar
+  can make a filing late just by not answering.
+- **Should a message have a largest size?** There's none, so a liar can still put a page of any size
+  in each vote that a server keeps. A limit would also limit the filings in a window.
 - **Which is the median of an even number of timestamps?** The earlier of the middle two, so that a
   filing's time is always one that a server gave.
 
@@ -17,9 +20,9 @@
 4. A closed window never changes, and every honest server has the same page for it.
 5. The register is in order of time, and equal times are in order of filing number.
 6. My filing is never entered twice. One lying server can't keep it out, so long as the grace period
-   covers the clocks' skew and the network's delay.
-7. No message from a lying server can crash an honest server or a filer, and no number of them can
-   fill its memory.
+   covers the clocks' skew and the network's delay, counting the time to send lost messages again.
+7. No message from a lying server can crash an honest server or a filer, and it can't make one
+   keep more and more messages.
 
 ## Other rules
 - Random filings are numbered in the order that they're sent.
@@ -31,9 +34,10 @@
 - Servers look at their clocks once in each round trip, so a window may close that much late. A
   server also closes it early if more servers than could be lying have already done so, provided
   that the window has begun by its own clock or is next in its register.
-- A server sends its messages again only for its register's next window, and for those that a quorum
-  has got to.
+- A server sends its messages again only for its register's next window, and for those that a
+  quorum has got to.
 - Empty windows are agreed on and printed too, so the register has no gaps.
-- A run ends when every honest server's register has every filing. It gives up `--patience` after
-  the last filing is sent, which by default is 20 × (window + grace + skew + 100 × delay). Heavy
-  loss or too little grace can cause that, and what was agreed so far is still printed.
+- A run ends when every filer knows its place, and every honest server's register has every filing.
+  It gives up `--patience` after the last filing is sent, which by default is 20 × (window + grace +
+  skew + 100 × delay). Heavy loss or too little grace can cause that, and what was agreed so far is
+  still printed.

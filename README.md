@@ -48,6 +48,9 @@ Some more to try:
 It exits with 0 if all is well, 1 if it gave up waiting for a filing, 2 for a wrong option, 3 if
 output was lost, and 4 if the audit found a broken rule.
 
+Three kinds of run take minutes: several hundred servers, millions of windows, and thousands of
+windows on a network that loses nearly every message.
+
 ## How it works
 
 Of n servers, f = (n - 1) / 3 may lie, and n - f make a quorum.
@@ -89,7 +92,8 @@ said of a filer assumes that this filer is honest. None of them says that a regi
 **Proved of each party,** whatever it's sent:
 
 - A server remembers every stamp, acknowledgment, report and vote that it sends, and keeps one clerk
-  for each window. A filer remembers every position that it sends.
+  for each window. A filer remembers every position that it sends. What a server passes on inside a
+  proposal or a decision is only tested.
 - A server never changes or removes a page that's in its register.
 - A stamp is what the server's clock read when the filer's own request first reached it.
 - A clerk acknowledges every valid position while its window is open, and votes for the first valid
@@ -98,10 +102,10 @@ said of a filer assumes that this filer is honest. None of them says that a regi
 - A filer gives up a position only when a quorum has decided that window without it, and always
   starts again once it's shown that. A place that it takes as final never changes.
 - Handling a message never crashes a server, or a filer whose count of attempts fits in 64 bits.
-- A liar can't pile things up in a server's memory. The server takes up only windows that its clock,
-  its register or a quorum's stamps have reached. In each it keeps one lock for a place, and from
-  each server one report and two votes a round, up to the next round. The size of a single message
-  has no limit.
+  That a server also survives its heartbeats afterward is only tested.
+- No message makes a server keep a window that its clock, its register or a quorum's stamps haven't
+  reached. For each window it keeps at most one lock for a place, one report from a server, and two
+  votes from a server for each round up to the next. The size of a single message has no limit.
 
 It's also proved that the command exits with 0 only if the audit found no broken rule.
 
@@ -111,7 +115,7 @@ It's also proved that the command exits with 0 only if the audit found no broken
   little grace, and a liar that sends random messages.
 - How a filer gathers its stamps and acknowledgments, and when a server closes a window, sends again
   or gives up on a leader.
-- The simulator, which has to give each key to one party and each server its own clock; the audit;
-  and the printout.
+- The simulator, which has to give each key to one party and each server its own clock, and may skip
+  only idle heartbeats; the audit; and the printout.
 
 **Checked at run time:** every run is audited against the messages that were really sent.
