@@ -1,20 +1,17 @@
 # Notes
 
 ## Open questions
-- **May a filer lie?** The spec names one lying server, so filers are taken to be honest. A filer
-  who signs two positions for one filing is entered at both, and only the audit notices.
-- **What happens to a filing that misses its window?** The spec doesn't say. Its filer waits for
-  that window's agreed page. If the filing isn't on it, the filer starts again with new timestamps,
-  and so loses its earlier priority. The default grace allows for no loss, so with `--loss` a liar
-  can make a filing late just by not answering.
-- **Should a message have a largest size?** There's none, so a liar can still put a page of any size
-  in each vote that a server keeps. A limit would also limit the filings in a window.
-- **Which is the median of an even number of timestamps?** The earlier of the middle two, so that a
-  filing's time is always one that a server gave.
+- **Which attempt is a `double` filer's row, when both have the same time?** The ticket says only
+  that they make one row. It's whichever the agreed page has. If that's the second attempt, a win
+  over this filer is disputable.
+- **Should a filer be limited in how many stamps it asks for?** Servers remember each stamp that
+  they give. None of the three cheats asks for many, but a filer that lied in other ways could.
 
 ## Rules that must always hold
-1. My filing's time lies between two times that honest servers gave it, in the attempt that got it
-   entered.
+Filers may lie. "My filing" is an honest filer's, and those rules hold whatever the others do.
+
+1. Every filing's time lies between two times that honest servers gave it, in the attempt that got
+   it entered and for the subject that it's entered under. That goes for cheats too.
 2. Once a quorum has acknowledged my filing, it's in its window, at the time they acknowledged.
 3. No server, not even the leader, can move my filing to a position that I didn't sign.
 4. A closed window never changes, and every honest server has the same page for it.
@@ -23,12 +20,27 @@
    covers the clocks' skew and the network's delay, counting the time to send lost messages again.
 7. No message from a lying server can crash an honest server or a filer, and it can't make one
    keep more and more messages.
+8. No filing gets two numbers in the queue, even if its filer cheats and the liar helps.
+9. A subject goes to one filing at most, the same at every honest server, and never changes hands.
+10. When no message is lost, a clear winner was really sent before every rival.
 
 ## Other rules
 - Random filings are numbered in the order that they're sent.
 - Each clock runs ahead of the true time by a fixed amount, from 0 to `--skew`. The "sent" column is
   in true time, and is for the first attempt.
-- A server that's asked twice for the same attempt's stamp gives the same time.
+- A server that's asked twice for the same attempt's stamp, for the same subject, gives the same
+  time.
+- The median of an even number of stamps is the earlier of the middle two.
+- A filer that misses its window waits for that window's agreed page. If the filing isn't on it, the
+  filer starts again with new stamps, and so loses its priority. The default grace allows for no
+  loss, so with `--loss` a liar can make a filing late just by not answering.
+- A message has no largest size.
+- A `shop` filer shops at every attempt. Of two stamps with the same time, it prefers the one that
+  came first.
+- A `double` filer's second filing starts again if it misses its window, as any other does.
+- `--lie favor` favors a cheat at every attempt, even one that the cheat makes honestly.
+- The skew and delay that make a win clear are `--skew` and `--delay`, however close the clocks
+  happen to be.
 - A filing that reached too few servers for a receipt may still be on its page. It's then shown with
   "no receipt", as is one whose acknowledgments were lost.
 - Servers look at their clocks once in each round trip, so a window may close that much late. A
@@ -37,7 +49,7 @@
 - A server sends its messages again only for its register's next window, and for those that a
   quorum has got to.
 - Empty windows are agreed on and printed too, so the register has no gaps.
-- A run ends when every filer knows its place, and every honest server's register has every filing.
-  It gives up `--patience` after the last filing is sent, which by default is 20 × (window + grace +
-  skew + 100 × delay). Heavy loss or too little grace can cause that, and what was agreed so far is
-  still printed.
+- A run ends when every filer knows its place, or both of them for a `double`, and every honest
+  server's register has them all. It gives up `--patience` after the last filing is sent, which by
+  default is 20 × (window + grace + skew + 100 × delay). Heavy loss or too little grace can cause
+  that. What was agreed so far is still printed, with the awards that follow from it.
