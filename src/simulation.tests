@@ -123,18 +123,21 @@ test "the audit counts the acknowledgments that are sent, and not those that the
 fn rough(seed: Int, lie: Lie) -> Scenario {
   var rng = random.new(seed)
   servers = rng.between(4, 7)
-  Scenario {
+  scenario = Scenario {
     charter: Charter { servers, window_length: rng.between(50, 150) },
     sent_at: List.filled_by(12, _ => rng.below(300)),
     clock_offsets: List.filled_by(servers, _ => rng.below(60)),
     grace: rng.between(20, 60),
     max_delay: rng.between(1, 20),
     loss: rng.below(55),
-    patience: 1_000_000,
+    patience: 60_000,
     liar: rng.between(1, servers),
     lie,
     seed,
   }
+
+  // With this much loss and a silent liar, an unlucky filing can be late for minutes on end.
+  if scenario.loss >= 45 { Scenario { ..scenario, patience: 1_000_000 } } else { scenario }
 }
 
 test "on a rough network, every filing is entered once, where its filer was told" (
@@ -203,7 +206,8 @@ test "a liar that also sends whatever it likes can't cost a filing its first att
 ) {
   base = rough(seed, if lie is :honest { :mixed } else { lie })
   skew = (base.clock_offsets.max() else 0) - (base.clock_offsets.min() else 0)
-  var simulation = Simulation(Scenario { ..base, loss: 0, grace: skew + 3 * base.max_delay })
+  grace = skew + 3 * base.max_delay
+  var simulation = Simulation(Scenario { ..base, loss: 0, grace, patience: 60_000 })
   var rng = random.stream(seed, 3)
   for _ in 0..600 {
     to = [Party.server(rng.between(1, base.charter.servers)), :filer(rng.between(1, 12))][rng.below(
