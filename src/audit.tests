@@ -47,7 +47,7 @@ test "a time is judged by the stamps of its own attempt" {
   }
 
   (time, is_fair) = each((10, false), (49, false), (50, true), (60, true), (61, false))
-  position = Position { request: retry, time, stamps: [] }
+  position = Position { request: retry, time, stamps: Frozen.of([]) }
   auditor.overhear(:lock(filer_key(1).sign(position)), is_honest: true)
   broken = auditor.broken_in([[[Entry { request: retry, time }]]])
   expect broken == Rule.all.filter(rule => rule is :fair_time and not is_fair)
@@ -57,7 +57,7 @@ test "a filing that's entered at two of its attempts is entered twice" {
   var auditor = Auditor(four)
   entries = [first, Entry { request: Request { filing: 1, attempt: 2 }, time: 110 }]
   for Entry { request, time } in entries {
-    position = Position { request, time, stamps: [] }
+    position = Position { request, time, stamps: Frozen.of([]) }
     auditor.overhear(:stamp(stamp_by(1, request, time)), is_honest: true)
     auditor.overhear(:lock(filer_key(1).sign(position)), is_honest: true)
   }

@@ -59,8 +59,8 @@ pub spec fn Filer.stands_by(self, message: Message) -> Bool {
   message is :request(_) or (message is :lock(position) and @positions.has(position.statement))
 }
 
-pub fn Filer.new(key: SigningKey, charter: Charter, filing: Int) -> Filer {
-  Filer { key, charter, request: Request { filing, attempt: 1 } }
+pub fn Filer.new(key: SigningKey, charter: Charter, request: Request) -> Filer {
+  Filer { key, charter, request }
 }
 
 // This is none until the place can no longer change.

@@ -13,13 +13,13 @@ fn Filer.replies(edit self, message: Message) -> List<Message> {
 }
 
 fn locking_filer() -> Filer {
-  var filer = Filer(filer_key(7), four, 7)
+  var filer = Filer(filer_key(7), four, first_request)
   for stamp in position_at(7, 7).statement.stamps { _ = filer.replies(:stamp(stamp)) }
   filer
 }
 
 test "the median of the first three servers to stamp this request is sent to be locked" {
-  var filer = Filer(filer_key(7), four, 7)
+  var filer = Filer(filer_key(7), four, first_request)
   stamps = [
     stamp_by(3, first_request, 8),
     stamp_by(3, first_request, 0),
@@ -66,7 +66,7 @@ test "a quorum's votes to prepare neither end an attempt nor give a place" {
 }
 
 test "a filer's stamp or acknowledgment doesn't count, or spoil the servers'" {
-  var filer = Filer(filer_key(7), four, 7)
+  var filer = Filer(filer_key(7), four, first_request)
   _ = filer.replies(:stamp(filer_key(1).sign(Stamp { request: first_request, time: 0 })))
   for stamp in position_at(7, 7).statement.stamps { _ = filer.replies(:stamp(stamp)) }
   for key in [filer_key(1), server_key(2), server_key(3), server_key(4)] {

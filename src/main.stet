@@ -3,33 +3,33 @@ import io
 import random
 import ./audit { Rule }
 import ./charter { Charter, ServerCount }
+import ./filing { Filing, Milliseconds }
 import ./liar { Lie }
 import ./network { Percent }
 import ./printout
 import ./simulation { Scenario, Simulation }
 
-// About 30 years. The limit keeps sums of times from overflowing.
-type Milliseconds = Int where 0 <= it <= 1_000_000_000_000
 type Period = Int where 1 <= it <= 1_000_000_000_000
 
 const default_filings = 10
 
 // Simulates notary servers, one of which lies, and prints the register that they agree on.
 // All times are in milliseconds.
+// A TIME may also be TIME:SUBJECT, where a subject is 1 to 20 of a-z, 0-9 and -.
 data Options {
-  times: List<Milliseconds>,  // when each filing is sent, in order of filing number
-  filings: u32?,              // send N filings at random times instead (default: 10)
-  span: Period = 1500,        // those random times are below N
-  servers: ServerCount = 4,   // how many servers there are
-  liar: Int = 1,              // which server lies
-  lie: Lie = :mixed,          // how it lies
-  window: Period = 500,       // how long a window is
-  grace: Milliseconds?,       // how long after its end a window closes (default: skew + 3 * delay)
-  skew: Milliseconds = 40,    // the most that two clocks differ by
-  delay: Period = 30,         // the longest that a message takes
-  loss: Percent = 0,          // the percentage of messages that are lost
-  patience: Milliseconds?,    // how long to wait after the last filing (default: about 20 tries)
-  seed: Int = 1,              // the same seed gives the same run
+  times: List<Text>,         // when each filing is sent, in order of filing number
+  filings: u32?,             // send N filings at random times instead (default: 10)
+  span: Period = 1500,       // those random times are below N
+  servers: ServerCount = 4,  // how many servers there are
+  liar: Int = 1,             // which server lies
+  lie: Lie = :mixed,         // how it lies
+  window: Period = 500,      // how long a window is
+  grace: Milliseconds?,      // how long after its end a window closes (default: skew + 3 * delay)
+  skew: Milliseconds = 40,   // the most that two clocks differ by
+  delay: Period = 30,        // the longest that a message takes
+  loss: Percent = 0,         // the percentage of messages that are lost
+  patience: Milliseconds?,   // how long to wait after the last filing (default: about 20 tries)
+  seed: Int = 1,             // the same seed gives the same run
 }
   where 1 <= liar <= servers, "--liar has to be a server's number, from 1 to --servers",
     times.is_empty() or filings is none, "give either times or --filings, and not both"
@@ -39,10 +39,11 @@ Options is cli.Cli { times as "TIME", lie as "--lie" }
 fn Options.scenario(self) -> Scenario {
   var rng = random.new(@seed)
   clock_offsets = List.filled_by(@servers, _ => rng.between(0, @skew))
-  sent_at: List<Int> = if @times.is_empty() {
-    List.filled_by(@filings else default_filings, _ => rng.below(@span)).sorted()
+  filings = if @times.is_empty() {
+    times = List.filled_by(@filings else default_filings, _ => rng.below(@span))
+    times.sorted().map(sent_at => Filing { sent_at })
   } else {
-    @times.map(time => Int(time))
+    @times.map(argument => read_filing(argument))
   }
 
   // A request, a stamp and a lock each make one trip, so with no loss nothing misses its window.
@@ -50,7 +51,7 @@ fn Options.scenario(self) -> Scenario {
   slow_attempt = @window + grace + @skew + 100 * @delay
   Scenario {
     charter: Charter { servers: @servers, window_length: @window },
-    sent_at,
+    filings,
     clock_offsets,
     grace,
     max_delay: @delay,
@@ -62,6 +63,14 @@ fn Options.scenario(self) -> Scenario {
   }
 }
 
+// An argument that's more than a time is quoted.
+fn read_filing(argument: Str) -> Filing {
+  Filing.parse(argument) catch mistake {
+    message: LogLine = if argument.has(':') { "{argument}: {mistake.text}" } else { mistake.text }
+    fail cli.invalid("fair-filing", message)
+  }
+}
+
 fn main() -> u8 {
   // It exits with 0 only if the run was audited, and no rule was broken.
   claim if result == 0 {
@@ -69,7 +78,8 @@ fn main() -> u8 {
   }
 
   options = cli.read<Options>("fair-filing") catch e { return cli.report(e) }
-  run = simulation.run(options.scenario())
+  scenario = options.scenario() catch e { return cli.report(e) }
+  run = simulation.run(scenario)
   conclude(run, run.broken_rules())
 }
 

@@ -59,7 +59,7 @@ test "a late filing is shown with its second attempt, or with no receipt" with s
 test "a run that's cut short shows the honest register that has got furthest" {
   var uneven_runs = 0
   for patience in 0..120 {
-    options = Options { times: [5], filings: none, window: 50, grace: 0, delay: 10, patience }
+    options = Options { times: ["5"], filings: none, window: 50, grace: 0, delay: 10, patience }
     run = simulation.run(options.scenario())
     sizes = run.honest_registers().map(register => register.decisions.size)
     expect printout.describe(run, []).count("\nWindow ") == sizes.max()
@@ -83,7 +83,7 @@ test "the default grace covers the skew and three trips, and the clocks use the 
   scenario = options.scenario()
   expect scenario.grace == 33
   expect Set.of(scenario.clock_offsets) == Set.of([0, 1, 2, 3])
-  expect scenario.sent_at.size == 50 and scenario.sent_at.is_sorted()
+  expect scenario.filings.size == 50 and scenario.filings.map(filing => filing.sent_at).is_sorted()
 }
 
 test "a seed repeats its run" with scenarios {
@@ -156,10 +156,25 @@ test "a bad option is refused, by name" with scenarios {
   })
 }
 
+test "a bad subject is refused, with its whole argument" with scenarios {
+  with_tool(() => {
+    for bad in ["100:", "100::shop", "100:Lot7", "100:{"a".repeat(21)}", "soon:lot7"] {
+      outcome = run_command("5:lot7 {bad}")
+      expect outcome.exit_code == 2 and outcome.stdout == ""
+      expect outcome.stderr.starts_with("fair-filing: \"{bad}\": ")
+    }
+
+    expect run_command("soon") == CommandResult {
+      exit_code: 2,
+      stderr: "fair-filing: TIME has to be an integer (see --help)\n",
+    }
+  })
+}
+
 // No option makes a run break a rule, so this gives main's last step a verdict of its own.
 test "a broken rule is shown, and exits with 4 even if the run gave up too" with scenarios {
   rule = each(Rule.all)
-  options = Options { times: [5], filings: none, grace: none, patience: 1000, loss: each(0, 100) }
+  options = Options { times: ["5"], filings: none, grace: none, patience: 1000, loss: each(0, 100) }
   run = simulation.run(options.scenario())
   scenarios.run(() => conclude(run, [rule]), autostart: false, () => {
     outcome = run_command("")

@@ -2,8 +2,13 @@
 import ./charter { Charter, someone_is_honest }
 import ./signing { Party, Signed }
 
-// A filer's request for timestamps. Attempts are numbered so that their stamps can't be mixed.
-pub data Request { filing: Int, attempt: Int }
+// What a filing is for. Filings with the same subject are rivals.
+pub type Subject = Text
+  where 1 <= it.size <= 20 and it.bytes.all(byte => byte is 'a'..='z' | '0'..='9' | '-')
+
+// A filer's request for timestamps. A stamp repeats the whole request, so it's of no use for
+// another attempt or another subject.
+pub data Request { filing: Int, attempt: Int, subject: Subject? = none }
 
 // A server's statement of what its clock read when a request first reached it.
 pub data Stamp { request: Request, time: Int }
@@ -12,13 +17,15 @@ pub data Stamp { request: Request, time: Int }
 pub data Place { time: Int, filing: Int }
 
 // The stamps are in order of time. Anyone can build one of these, so see `is_authentic`.
-pub data Position { request: Request, time: Int, stamps: List<Signed<Stamp>> }
+// Positions are copied into every report and page, so copies share their stamps.
+pub data Position { request: Request, time: Int, stamps: Frozen<List<Signed<Stamp>>> }
 
 pub fn Position.of(request: Request, stamps: [Signed<Stamp>]) -> Position {
   require stamps.size > 0
 
   in_order = stamps.sorted_by(stamp => stamp.statement.time)
-  Position { request, time: in_order[median_index(stamps.size)].statement.time, stamps: in_order }
+  time = in_order[median_index(stamps.size)].statement.time
+  Position { request, time, stamps: Frozen.of(in_order) }
 }
 
 pub fn median_index(count: Size) -> Int { (count - 1) / 2 }

@@ -28,23 +28,32 @@ test "a time other than the median isn't supported" {
 
 test "shuffling the stamps doesn't make another one the median" {
   var position = Position { ..stamped([10, 20, 30]), time: 10 }
-  position.stamps.swap(0, 1)
+  position.stamps.edit_value(stamps => stamps.swap(0, 1))
   expect not position.is_supported(four)
 }
 
 test "too few stamps support nothing" {
   expect not stamped([10, 20]).is_supported(four)
-  expect not Position { request, time: 0, stamps: [] }.is_supported(four)
+  expect not Position { request, time: 0, stamps: Frozen.of([]) }.is_supported(four)
 }
 
 test "a server's second stamp doesn't count, and nor does one for another request" {
   var position = stamped([10, 20, 30])
-  position.stamps[2] = each(
+  wrong = each(
     stamp_by(1, request, 30),
     stamp_by(3, Request { filing: 2, attempt: 1 }, 30),
     stamp_by(3, Request { filing: 1, attempt: 2 }, 30),
   )
+  position.stamps.edit_value(stamps => { stamps[2] = wrong })
   expect not position.is_supported(four)
+}
+
+test "a stamp supports a position only for its own subject, or for none if it had none" {
+  subjects: List<Subject?> = [none, "lot7", "lot8"]
+  asked = Request { ..request, subject: each(subjects) }
+  claimed = Request { ..request, subject: each(subjects) }
+  stamps = [stamp_by(1, claimed, 10), stamp_by(2, claimed, 20), stamp_by(3, asked, 30)]
+  expect Position.of(claimed, stamps).is_supported(four) == (claimed == asked)
 }
 
 test "only its own filer can sign a position" {

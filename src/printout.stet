@@ -57,11 +57,11 @@ fn entries(run: Simulation, positions: [Signed<Position>], entered_before: Int) 
     ["#", "filing", "sent", "attempt", "time", "stamps [median]", "acknowledged by"],
   ]
   for i, signed in positions {
-    Request { filing, attempt } = signed.statement.request
+    Request { filing, attempt, .. } = signed.statement.request
     rows.push([
       "{entered_before + i + 1}",
       name(:filer(filing)),
-      "{run.scenario.sent_at[filing - 1]}",
+      "{run.scenario.filings[filing - 1].sent_at}",
       "{attempt}",
       "{signed.statement.time}",
       stamps(signed.statement),

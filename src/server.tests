@@ -29,6 +29,16 @@ test "a request is stamped with when its own filer was first heard" {
   }
 }
 
+test "asking early for one subject gets no early stamp for another" {
+  var server = first_server()
+  plain = Request { filing: 1, attempt: 1 }
+  requests = [plain, Request { ..plain, subject: "lot7" }, Request { ..plain, subject: "lot8" }]
+  for clock, request in requests {
+    expect server.replies(:filer(1), :request(filer_key(1).sign(request)), clock)
+      == [:stamp(stamp_by(1, request, clock))]
+  }
+}
+
 test "a window takes locks until its grace period is over" {
   var server = first_server()
   expect server.sent_at(129).is_empty()
@@ -74,7 +84,7 @@ test "a liar can't fill a server's memory with windows that never were" {
   for window in first..first + 100 {
     request = Request { filing: 1, attempt: 1 }
     messages: List<Message> = [
-      :lock(liar.sign(Position { request, time: window * 100, stamps: [] })),
+      :lock(liar.sign(Position { request, time: window * 100, stamps: Frozen.of([]) })),
       :report(liar.sign(Report { ..report_of(1, []), window })),
       :proposal(liar.sign(Proposal { window, round: 1, reports: [] })),
       :vote(liar.sign(decision_of(window, []).statement)),

@@ -4,16 +4,18 @@ import random
 import ./audit { Auditor, Rule }
 import ./charter { Charter }
 import ./filer { Filer }
+import ./filing { Filing }
 import ./liar { Liar, Lie }
 import ./message { Envelope, Outbox }
 import ./network { Delay, Network, Percent }
+import ./position { Request }
 import ./register { Register }
 import ./server { Server }
 import ./signing { Party, issue_key }
 
 pub data Scenario {
   charter: Charter,
-  sent_at: List<Int>,        // when each filing is first sent
+  filings: List<Filing>,     // in order of filing number
   clock_offsets: List<Int>,  // how far ahead each server's clock is
   grace: Int,
   max_delay: Delay,
@@ -42,7 +44,7 @@ pub fn run(scenario: Scenario) -> Simulation {
 }
 
 fn Simulation.play(edit self) {
-  deadline = (@scenario.sent_at.max() else 0) + @scenario.patience
+  deadline = (@scenario.filings.map(filing => filing.sent_at).max() else 0) + @scenario.patience
   while not @is_finished() and @network.next_event(deadline) is some(event) {
     match event {
       :delivery(envelope) => @deliver(envelope)
@@ -64,10 +66,10 @@ fn Simulation.new(scenario: Scenario) -> Simulation {
   }
 
   network.schedule(0, :server_heartbeat)
-  for index, time in scenario.sent_at {
+  for index, Filing { sent_at, subject } in scenario.filings {
     filing = index + 1
-    filers.push(Filer(issue_key(:filer(filing)), charter, filing))
-    network.schedule(time, :filer_heartbeat(filing))
+    filers.push(Filer(issue_key(:filer(filing)), charter, Request { filing, attempt: 1, subject }))
+    network.schedule(sent_at, :filer_heartbeat(filing))
   }
 
   liar = Liar(issue_key(:server(scenario.liar)), scenario.lie, random.stream(scenario.seed, 2))
@@ -78,7 +80,7 @@ fn Simulation.new(scenario: Scenario) -> Simulation {
     liar,
     filers,
     auditor: Auditor(charter),
-    filers_waiting: scenario.sent_at.size,
+    filers_waiting: scenario.filings.size,
   }
 }
 

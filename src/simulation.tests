@@ -3,14 +3,14 @@ import ./ballot { Phase, Proposal, Report, Vote }
 import ./fixtures { filer_key, four, server_key, votes_by }
 import ./message { Message }
 import ./page { Page }
-import ./position { Place, Position, Request, Stamp }
+import ./position { Place, Position, Stamp }
 import ./signing { SigningKey }
 
 // Every message takes exactly 1 ms, so a filing's time can be worked out by hand.
 fn steady(sent_at: [Int]) -> Scenario {
   Scenario {
     charter: four,
-    sent_at: copy sent_at,
+    filings: sent_at.map(time => Filing { sent_at: time }),
     clock_offsets: [0, 0, 0, 0],
     grace: 50,
     max_delay: 1,
@@ -41,6 +41,15 @@ test "filings go in the window of their time, and ties go by filing number" {
 test "with skewed clocks, a filing gets the middle time" {
   for server in run(Scenario { ..steady([10]), clock_offsets: [40, 0, 7, 7] }).servers {
     expect server.pages() == [[(18, 1)]]
+  }
+}
+
+test "a filing is stamped and entered for its own subject" {
+  filings = [Filing { sent_at: 10, subject: "lot7" }, Filing { sent_at: 20 }]
+  for server in run(Scenario { ..steady([]), filings }).servers {
+    positions = server.register.decisions[0].statement.page.positions
+    expect positions.map(signed => signed.statement.request.subject)
+      == filings.map(filing => filing.subject)
   }
 }
 
@@ -82,7 +91,8 @@ test "a leader that tampers with the queue is replaced" {
 // that.
 fn Simulation.forge_page(edit self, server: Int, times: [Int]) {
   request = Request { filing: 1, attempt: 1 }
-  page = Page.of(times.map(time => filer_key(1).sign(Position { request, time, stamps: [] })))
+  page =
+    Page.of(times.map(time => filer_key(1).sign(Position { request, time, stamps: Frozen.of([]) })))
   votes = votes_by([2, 3, 4], Vote { phase: :commit, window: 0, round: 1, page })
   @servers[server - 1] = Server(server_key(server), four, @scenario.grace)
   @deliver(Envelope { to: :server(server), message: :decision(votes) })
@@ -125,7 +135,7 @@ fn rough(seed: Int, lie: Lie) -> Scenario {
   servers = rng.between(4, 7)
   scenario = Scenario {
     charter: Charter { servers, window_length: rng.between(50, 150) },
-    sent_at: List.filled_by(12, _ => rng.below(300)),
+    filings: List.filled_by(12, _ => Filing { sent_at: rng.below(300) }),
     clock_offsets: List.filled_by(servers, _ => rng.below(60)),
     grace: rng.between(20, 60),
     max_delay: rng.between(1, 20),
@@ -233,7 +243,7 @@ test "waiting takes no work, however long the windows and the grace are" (seed: 
   simulation = run(Scenario {
     ..base,
     charter: Charter { ..base.charter, window_length },
-    sent_at: base.sent_at.map(_ => rng.below(3 * window_length)),
+    filings: base.filings.map(_ => Filing { sent_at: rng.below(3 * window_length) }),
     grace: rng.between(1000, 1000 + 3 * window_length),
     patience: base.patience + 10 * window_length,
   })
@@ -260,7 +270,7 @@ test "skipping idle heartbeats changes nothing in a run" (seed: Int, lie: Lie) {
   scenario = Scenario {
     ..base,
     charter: Charter { ..base.charter, window_length: 10 * base.charter.window_length },
-    sent_at: base.sent_at[..4].map(time => 10 * time),
+    filings: base.filings[..4].map(filing => Filing { sent_at: 10 * filing.sent_at }),
     clock_offsets: base.clock_offsets.map(offset => 5 * offset),
     grace: 5 * base.grace,
   }

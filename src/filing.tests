@@ -1,0 +1,18 @@
+test "a time is read with or without a subject" {
+  expect Filing.parse(each("7", "+7", "007")) == Filing { sent_at: 7 }
+  expect Filing.parse("1000000000000") == Filing { sent_at: 1_000_000_000_000 }
+  name = each("a", "-", "9", "mark-2", "abcdefghijklmnopqrst", "uvwxyz0123456789")
+  expect Filing.parse("0:{name}") is Filing { sent_at: 0, subject: some(subject) }
+    and subject == name
+}
+
+test "a subject is 1 to 20 of a-z, 0-9 and -" {
+  name = each("", "abcdefghijklmnopqrstu", "Lot", "a b", "a_b", "a.b", "é", "`", "\{", "/")
+  expect Filing.parse("5:{name}") fails :bad_subject
+}
+
+test "a time has the same limits with a subject as without" {
+  suffix = each("", ":a")
+  expect Filing.parse(each("", "1x", "1.5") + suffix) fails :not_a_number
+  expect Filing.parse(each("-1", "1000000000001", "9".repeat(30)) + suffix) fails :out_of_range
+}
