@@ -2,7 +2,7 @@
 // that a mistake in one of those can't hide itself here.
 import ./charter { Charter }
 import ./message { Message }
-import ./position { Place, Position, Request }
+import ./position { Entry, Place, Request }
 import ./register { Register }
 import ./signing { Party }
 
@@ -14,15 +14,6 @@ pub table Rule | text: Str {
   in_order     | "The register goes by time, and then by filing number"
   entered_once | "No filing is entered twice"
 }
-
-// A line of a register, without its evidence.
-data Entry { request: Request, time: Int }
-
-fn Entry.of(position: Position) -> Entry {
-  Entry { request: position.request, time: position.time }
-}
-
-fn Entry.place(self) -> Place { Place { time: @time, filing: @request.filing } }
 
 // One server's register, as the entries in each window.
 type Pages = List<List<Entry>>

@@ -1,4 +1,5 @@
 import ./fixtures { filer_key, four, position_at, server_key, stamp_by }
+import ./position { Position }
 
 const first = Entry { request: Request { filing: 1, attempt: 1 }, time: 10 }
 const second = Entry { request: Request { filing: 2, attempt: 1 }, time: 10 }

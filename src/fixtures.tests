@@ -3,7 +3,7 @@ import ./ballot { Phase, Proposal, Report, Vote }
 import ./charter { Charter }
 import ./message { Message, Outbox }
 import ./page { Page }
-import ./position { Position, Request, Stamp }
+import ./position { Entry, Position, Request, Stamp, Subject }
 import ./signing { Cosigned, Party, Signed, SigningKey, Tally, issue_key }
 
 pub const four = Charter { servers: 4, window_length: 100 }
@@ -21,6 +21,10 @@ pub fn position_at(time: Int, filing: Int) -> Signed<Position> {
   request = Request { filing, attempt: 1 }
   stamps = [1, 2, 3].map(server => stamp_by(server, request, time + server - 2))
   filer_key(filing).sign(Position.of(request, stamps))
+}
+
+pub fn entry_at(time: Int, filing: Int, subject: Subject? = none, attempt: Int = 1) -> Entry {
+  Entry { request: Request { filing, attempt, subject }, time }
 }
 
 // A page of window 0, on which each filing's time is its number.

@@ -30,6 +30,7 @@ data Options {
   loss: Percent = 0,         // the percentage of messages that are lost
   patience: Milliseconds?,   // how long to wait after the last filing (default: about 20 tries)
   seed: Int = 1,             // the same seed gives the same run
+  awards: Bool = false,      // print only who gets each subject
 }
   where 1 <= liar <= servers, "--liar has to be a server's number, from 1 to --servers",
     times.is_empty() or filings is none, "give either times or --filings, and not both"
@@ -53,6 +54,7 @@ fn Options.scenario(self) -> Scenario {
     charter: Charter { servers: @servers, window_length: @window },
     filings,
     clock_offsets,
+    skew: @skew,
     grace,
     max_delay: @delay,
     loss: @loss,
@@ -80,12 +82,18 @@ fn main() -> u8 {
   options = cli.read<Options>("fair-filing") catch e { return cli.report(e) }
   scenario = options.scenario() catch e { return cli.report(e) }
   run = simulation.run(scenario)
-  conclude(run, run.broken_rules())
+  conclude(run, run.broken_rules(), only_awards: options.awards)
 }
 
 // Prints the run, and returns the exit code.
-fn conclude(run: Simulation, broken_rules: [Rule]) -> u8 {
-  io.write_stdout(printout.describe(run, broken_rules)) catch e {
+fn conclude(run: Simulation, broken_rules: [Rule], only_awards: Bool) -> u8 {
+  text = if only_awards {
+    printout.describe_awards(run)
+  } else {
+    printout.describe(run, broken_rules)
+  }
+
+  io.write_stdout(text) catch e {
     return io.report(3, "fair-filing: the output is incomplete: {e}")
   }
 

@@ -135,6 +135,32 @@ test "a run that can't finish says so" with scenarios {
   })
 }
 
+test "--awards prints only who gets each subject" with scenarios {
+  filings = "100:b 141:b 240:a 200:a 900:a 300:mark-2 310 400:9 400:9"
+  expected = """
+    Awards
+      9: F8 at 424, disputable, against F9
+      a: F4 at 224, disputable, against F3 F5
+      b: F1 at 124, clear, against F2
+      mark-2: F6 at 324, unopposed
+
+    """
+  with_tool(() => {
+    command = "{filings} --delay 1 --lie honest"
+    expect run_command("{command} --awards") == CommandResult { stdout: expected }
+    expect run_command(command).stdout.contains("\n\n{expected}\nAudit\n")
+    expect run_command("100 --awards") == CommandResult { stdout: "Awards\n" }
+  })
+}
+
+test "a run that gives up awards only the subjects that were entered" with scenarios {
+  with_tool(() => {
+    outcome = run_command("100:a 900:a 900:b --delay 1 --lie honest --patience 0 --awards")
+    expect outcome.exit_code == 1 and outcome.stderr.contains("gave up")
+    expect outcome.stdout == "Awards\n  a: F1 at 124, disputable, against F2\n  b: not awarded\n"
+  })
+}
+
 test "a bad option is refused, by name" with scenarios {
   with_tool(() => {
     for bad in [
@@ -176,7 +202,7 @@ test "a broken rule is shown, and exits with 4 even if the run gave up too" with
   rule = each(Rule.all)
   options = Options { times: ["5"], filings: none, grace: none, patience: 1000, loss: each(0, 100) }
   run = simulation.run(options.scenario())
-  scenarios.run(() => conclude(run, [rule]), autostart: false, () => {
+  scenarios.run(() => conclude(run, [rule], only_awards: false), autostart: false, () => {
     outcome = run_command("")
     expect outcome.exit_code == 4
     expect outcome.stderr == "fair-filing: the audit found a broken rule\n"

@@ -20,6 +20,15 @@ pub data Place { time: Int, filing: Int }
 // Positions are copied into every report and page, so copies share their stamps.
 pub data Position { request: Request, time: Int, stamps: Frozen<List<Signed<Stamp>>> }
 
+// A line of a register, without its evidence.
+pub data Entry { request: Request, time: Int }
+
+pub fn Entry.of(position: Position) -> Entry {
+  Entry { request: position.request, time: position.time }
+}
+
+pub fn Entry.place(self) -> Place { Place { time: @time, filing: @request.filing } }
+
 pub fn Position.of(request: Request, stamps: [Signed<Stamp>]) -> Position {
   require stamps.size > 0
 

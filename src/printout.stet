@@ -1,13 +1,30 @@
-// Describes a finished run: the register, the evidence for each position, and the audit.
+// Describes a finished run: the register, the evidence for each position, the awards and the audit.
 import unicode
 import ./audit { Rule }
+import ./award { Award, Win }
 import ./ballot { Vote }
-import ./position { Position, Request, median_index }
+import ./position { Entry, Position, Request, median_index }
+import ./queue { Queue }
+import ./register { Register }
 import ./signing { Cosigned, Party, Signed }
 import ./simulation { Simulation }
 
 pub fn describe(run: Simulation, broken_rules: [Rule]) -> Text {
-  "{setup(run)}\n{register(run)}{verdict(run, broken_rules)}"
+  register = longest_register(run)
+  queue = Queue.of(register.entries())
+  awards = run.scenario.awards(queue)
+  awarded = if awards.is_empty() { "" } else { "{award_list(awards)}\n" }
+  "{setup(run)}\n{windows(run, register, queue)}{awarded}{verdict(run, broken_rules)}"
+}
+
+pub fn describe_awards(run: Simulation) -> Text {
+  award_list(run.scenario.awards(Queue.of(longest_register(run).entries())))
+}
+
+// The honest register that has got furthest is the one shown. The audit compares the others with
+// it.
+fn longest_register(run: Simulation) -> Register {
+  run.honest_registers().max_by(each => each.decisions.size) else panic("no server is honest")
 }
 
 fn setup(run: Simulation) -> Text {
@@ -28,17 +45,13 @@ fn setup(run: Simulation) -> Text {
     + "Liar     {liar}\n"
 }
 
-// Shows the honest register that has got furthest. The audit compares the others with it.
-fn register(run: Simulation) -> Text {
-  registers = run.honest_registers()
-  longest = registers.max_by(each => each.decisions.size) else panic("no server is honest")
-  var text = "", entered = 0
-  for decision in longest.decisions {
+fn windows(run: Simulation, register: Register, queue: Queue) -> Text {
+  var text = ""
+  for decision in register.decisions {
     text.add(window_heading(run, decision))
     positions = decision.statement.page.positions
-    text.add(if positions.is_empty() { "  no filings\n" } else { entries(run, positions, entered) })
+    text.add(if positions.is_empty() { "  no filings\n" } else { entries(run, positions, queue) })
     text.add("\n")
-    entered += positions.size
   }
 
   text
@@ -52,14 +65,14 @@ fn window_heading(run: Simulation, decision: Cosigned<Vote>) -> Text {
     + "{names(decision.signers)} in round {round}, led by {name(charter.leader(window, round))}\n"
 }
 
-fn entries(run: Simulation, positions: [Signed<Position>], entered_before: Int) -> Text {
+fn entries(run: Simulation, positions: [Signed<Position>], queue: Queue) -> Text {
   var rows: List<List<Text>> = [
     ["#", "filing", "sent", "attempt", "time", "stamps [median]", "acknowledged by"],
   ]
-  for i, signed in positions {
+  for signed in positions {
     Request { filing, attempt, .. } = signed.statement.request
     rows.push([
-      "{entered_before + i + 1}",
+      if queue.number_of(Entry.of(signed.statement)) is some(number) { "{number}" } else { "-" },
       name(:filer(filing)),
       "{run.scenario.filings[filing - 1].sent_at}",
       "{attempt}",
@@ -82,6 +95,21 @@ fn stamps(position: Position) -> Text {
   middle = median_index(cells.size)
   cells[middle] = "[{cells[middle]}]"
   cells.join(" ")
+}
+
+fn award_list(awards: [Award]) -> Text {
+  var text = "Awards\n"
+  for Award { subject, win } in awards {
+    text.add("  {subject}: {win.map(each => win_summary(each)) else "not awarded"}\n")
+  }
+
+  text
+}
+
+fn win_summary(win: Win) -> Text {
+  summary = "{name(:filer(win.winner.request.filing))} at {win.winner.time}, {win.verdict.name}"
+  if win.rivals.is_empty() { return summary }
+  "{summary}, against {names(win.rivals.map(filing => Party.filer(filing)))}"
 }
 
 fn verdict(run: Simulation, broken_rules: [Rule]) -> Text {

@@ -1,6 +1,7 @@
 // One server's copy of the register: each window's page, with the votes that decided it.
 import ./ballot { Vote, is_certificate }
 import ./charter { Charter }
+import ./position { Entry }
 import ./signing { Cosigned }
 
 pub type Register {
@@ -20,6 +21,13 @@ pub fn Register.new(charter: Charter) -> Register { Register { charter } }
 
 pub fn Register.decision_for(self, window: Int) -> read Cosigned<Vote>? {
   @decisions.get(window) else @waiting.get(window)
+}
+
+// All its pages, one after another.
+pub fn Register.entries(self) -> List<Entry> {
+  @decisions.flat_map(
+    votes => votes.statement.page.positions.map(signed => Entry.of(signed.statement))
+  )
 }
 
 // Returns false if the votes decide nothing, or their window is already decided.

@@ -2,6 +2,7 @@
 // register.
 import random
 import ./audit { Auditor, Rule }
+import ./award { Award }
 import ./charter { Charter }
 import ./filer { Filer }
 import ./filing { Filing }
@@ -9,6 +10,7 @@ import ./liar { Liar, Lie }
 import ./message { Envelope, Outbox }
 import ./network { Delay, Network, Percent }
 import ./position { Request }
+import ./queue { Queue }
 import ./register { Register }
 import ./server { Server }
 import ./signing { Party, issue_key }
@@ -17,6 +19,7 @@ pub data Scenario {
   charter: Charter,
   filings: List<Filing>,     // in order of filing number
   clock_offsets: List<Int>,  // how far ahead each server's clock is
+  skew: Int,                 // the furthest ahead that a clock could have been
   grace: Int,
   max_delay: Delay,
   loss: Percent,
@@ -24,7 +27,14 @@ pub data Scenario {
   liar: Int,      // a server's number
   lie: Lie,
   seed: Int,
-} where clock_offsets.size == charter.servers, 1 <= liar <= charter.servers
+}
+  where clock_offsets.size == charter.servers,
+    1 <= liar <= charter.servers,
+    clock_offsets.all(offset => 0 <= offset <= skew)
+
+pub fn Scenario.awards(self, queue: Queue) -> List<Award> {
+  award.awards(queue, @filings, margin: @skew + @max_delay)
+}
 
 pub type Simulation {
   pub readonly scenario: Scenario,

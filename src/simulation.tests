@@ -12,6 +12,7 @@ fn steady(sent_at: [Int]) -> Scenario {
     charter: four,
     filings: sent_at.map(time => Filing { sent_at: time }),
     clock_offsets: [0, 0, 0, 0],
+    skew: 40,
     grace: 50,
     max_delay: 1,
     loss: 0,
@@ -137,6 +138,7 @@ fn rough(seed: Int, lie: Lie) -> Scenario {
     charter: Charter { servers, window_length: rng.between(50, 150) },
     filings: List.filled_by(12, _ => Filing { sent_at: rng.below(300) }),
     clock_offsets: List.filled_by(servers, _ => rng.below(60)),
+    skew: 59,
     grace: rng.between(20, 60),
     max_delay: rng.between(1, 20),
     loss: rng.below(55),
@@ -272,6 +274,7 @@ test "skipping idle heartbeats changes nothing in a run" (seed: Int, lie: Lie) {
     charter: Charter { ..base.charter, window_length: 10 * base.charter.window_length },
     filings: base.filings[..4].map(filing => Filing { sent_at: 10 * filing.sent_at }),
     clock_offsets: base.clock_offsets.map(offset => 5 * offset),
+    skew: 5 * base.skew,
     grace: 5 * base.grace,
   }
 

@@ -1,0 +1,49 @@
+// Who has each subject, and whether the times show that the winner was really sent first.
+import ./filing { Filing }
+import ./position { Entry, Subject }
+import ./queue { Queue }
+
+pub type Verdict = unopposed | clear | disputable
+
+// The rivals are filing numbers, whether or not they were entered.
+pub data Win { winner: Entry, verdict: Verdict, rivals: List<Int> }
+
+// There's no win until one of the subject's filings is in the register.
+pub data Award { subject: Subject, win: Win? }
+
+// One for each subject, in ASCII order. The margin is the skew plus the delay.
+pub fn awards(queue: Queue, filings: [Filing], margin: Int) -> List<Award> {
+  contenders = contenders_by_subject(filings)
+  contenders.keys().sorted().map(subject => {
+    win = queue.winners.get(subject)
+      .map(winner => judge(queue, winner, contenders[subject], margin))
+    Award { subject, win }
+  })
+}
+
+fn contenders_by_subject(filings: [Filing]) -> Map<Subject, List<Int>> {
+  var contenders = Map<Subject, List<Int>>()
+  for index, filing in filings {
+    if filing.subject is some(subject) { contenders.get_or_insert(subject, []).push(index + 1) }
+  }
+
+  contenders
+}
+
+fn judge(queue: Queue, winner: Entry, contenders: [Int], margin: Int) -> Win {
+  rivals = contenders.filter(filing => filing != winner.request.filing)
+  verdict: Verdict = if rivals.is_empty() {
+    :unopposed
+  } else if rivals.all(rival => is_clearly_later(queue.entry_of(rival), winner, margin)) {
+    :clear
+  } else {
+    :disputable
+  }
+
+  Win { winner, verdict, rivals }
+}
+
+// A later attempt's time says nothing about how early the filing was first sent.
+fn is_clearly_later(rival: Entry?, winner: Entry, margin: Int) -> Bool {
+  rival is some(entry) and entry.request.attempt == 1 and entry.time >= winner.time + margin
+}
