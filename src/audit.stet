@@ -2,7 +2,8 @@
 // that a mistake in one of those can't hide itself here.
 import ./charter { Charter }
 import ./message { Message }
-import ./position { Entry, Place, Request }
+import ./position { Entry, Place, Request, Subject }
+import ./queue { Queue }
 import ./register { Register }
 import ./signing { Party }
 
@@ -13,6 +14,7 @@ pub table Rule | text: Str {
   same_pages   | "Every honest server has the same page for each closed window"
   in_order     | "The register goes by time, and then by filing number"
   entered_once | "No filing is entered twice"
+  first_wins   | "Every subject goes to its first filing"
 }
 
 // One server's register, as the entries in each window.
@@ -63,7 +65,18 @@ fn Auditor.holds(self, rule: Rule, pages: Pages, longest: Pages) -> Bool {
     :same_pages => pages == longest[..pages.size]
     :in_order => entries.map(entry => (entry.time, entry.request.filing)).is_sorted()
     :entered_once => Set.of(entries.map(entry => entry.request.filing)).size == entries.size
+    :first_wins => goes_to_first_filings(entries, Queue.of(entries))
   }
+}
+
+// The queue is what the awards are printed from.
+fn goes_to_first_filings(entries: [Entry], queue: Queue) -> Bool {
+  var firsts = Map<Subject, Entry>()
+  for entry in reverse entries {
+    if entry.request.subject is some(subject) { firsts[subject] = entry }
+  }
+
+  queue.winners == firsts
 }
 
 // Only this attempt's stamps count, or a late filing could keep an earlier attempt's priority.

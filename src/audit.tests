@@ -1,4 +1,4 @@
-import ./fixtures { filer_key, four, position_at, server_key, stamp_by }
+import ./fixtures { entry_at, filer_key, four, position_at, server_key, stamp_by }
 import ./position { Position }
 
 const first = Entry { request: Request { filing: 1, attempt: 1 }, time: 10 }
@@ -64,4 +64,12 @@ test "a filing that's entered at two of its attempts is entered twice" {
   }
 
   expect auditor.broken_in([[[entries[0]], [entries[1]]]]) == [:entered_once]
+}
+
+test "a subject that goes to a later filing, to nobody or without an entry is noticed" {
+  (early, late, other) = (entry_at(10, 2, "a"), entry_at(20, 1, "a"), entry_at(30, 3, "b"))
+  expect goes_to_first_filings([early, late], Queue.of([early, late]))
+  expect not goes_to_first_filings([early, late], Queue.of([late, early]))
+  expect not goes_to_first_filings([early, other], Queue.of([early]))
+  expect not goes_to_first_filings([early], Queue.of([early, other]))
 }

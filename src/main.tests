@@ -200,7 +200,14 @@ test "a bad subject is refused, with its whole argument" with scenarios {
 // No option makes a run break a rule, so this gives main's last step a verdict of its own.
 test "a broken rule is shown, and exits with 4 even if the run gave up too" with scenarios {
   rule = each(Rule.all)
-  options = Options { times: ["5"], filings: none, grace: none, patience: 1000, loss: each(0, 100) }
+  options = Options {
+    times: ["5:a"],
+    filings: none,
+    grace: none,
+    patience: 1000,
+    loss: each(0, 100),
+  }
+
   run = simulation.run(options.scenario())
   scenarios.run(() => conclude(run, [rule], only_awards: false), autostart: false, () => {
     outcome = run_command("")

@@ -114,7 +114,12 @@ fn win_summary(win: Win) -> Text {
 
 fn verdict(run: Simulation, broken_rules: [Rule]) -> Text {
   var text = "Audit\n"
-  for rule in Rule.all { text.add(audit_line(rule.text, not broken_rules.has(rule))) }
+  has_subjects = run.scenario.filings.any(filing => filing.subject is not none)
+  for rule in Rule.all {
+    if rule is :first_wins and not has_subjects { continue }
+    text.add(audit_line(rule.text, not broken_rules.has(rule)))
+  }
+
   text + audit_line("Every filing was settled before the run ended", run.is_finished())
 }
 
