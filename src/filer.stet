@@ -108,8 +108,15 @@ pub fn Filer.on_message(edit self, message: Message, edit outbox: Outbox) {
   }
 }
 
+// Whether it's gathering stamps, and this is a server's for its current request.
+pub fn Filer.wants(self, stamp: Signed<Stamp>) -> Bool {
+  @stage is :gathering(_)
+    and @charter.is_server(stamp.signer)
+    and stamp.statement.request == @request
+}
+
 fn Filer.on_stamp(edit self, stamp: Signed<Stamp>, edit outbox: Outbox) {
-  if not @charter.is_server(stamp.signer) or stamp.statement.request != @request { return }
+  if not @wants(stamp) { return }
   if edit @stage is :gathering(stamps) and stamps.all(other => other.signer != stamp.signer) {
     stamps.push(stamp)
     if stamps.size < @charter.quorum() { return }

@@ -2,7 +2,7 @@ test "a time is read with or without a subject" {
   expect Filing.parse(each("7", "+7", "007")) == Filing { sent_at: 7 }
   expect Filing.parse("1000000000000") == Filing { sent_at: 1_000_000_000_000 }
   name = each("a", "-", "9", "mark-2", "abcdefghijklmnopqrst", "uvwxyz0123456789")
-  expect Filing.parse("0:{name}") is Filing { sent_at: 0, subject: some(subject) }
+  expect Filing.parse("0:{name}") is Filing { sent_at: 0, subject: some(subject), cheat: none }
     and subject == name
 }
 
@@ -15,4 +15,12 @@ test "a time has the same limits with a subject as without" {
   suffix = each("", ":a")
   expect Filing.parse(each("", "1x", "1.5") + suffix) fails :not_a_number
   expect Filing.parse(each("-1", "1000000000001", "9".repeat(30)) + suffix) fails :out_of_range
+}
+
+test "a cheat comes last, after a subject" {
+  cheat = each(Cheat.all)
+  expect Filing.parse("5:a:{cheat.name}") == Filing { sent_at: 5, subject: "a", cheat }
+  expect Filing.parse("5:shop") == Filing { sent_at: 5, subject: "shop" }
+  expect Filing.parse("5::{cheat.name}") fails :bad_subject
+  expect Filing.parse("5:a:" + each("", "bribe", "Shop", "shop:", "shop:shop")) fails :bad_cheat
 }

@@ -15,7 +15,8 @@ const default_filings = 10
 
 // Simulates notary servers, one of which lies, and prints the register that they agree on.
 // All times are in milliseconds.
-// A TIME may also be TIME:SUBJECT, where a subject is 1 to 20 of a-z, 0-9 and -.
+// A TIME may also be TIME:SUBJECT or TIME:SUBJECT:CHEAT.
+// A subject is 1 to 20 of a-z, 0-9 and -. A cheat is shop, double or swap.
 data Options {
   times: List<Text>,         // when each filing is sent, in order of filing number
   filings: u32?,             // send N filings at random times instead (default: 10)

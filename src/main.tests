@@ -110,7 +110,7 @@ test "with the default grace and no loss, every filing gets a receipt at its fir
       seed,
     }.scenario()
   )
-  expect run.filers.all(filer => filer.stage is :acknowledged(_))
+  expect run.owners.all(owner => owner.filer.stage is :acknowledged(_))
   for decision in run.honest_registers()[0].decisions {
     expect decision.statement.page.positions.all(signed => signed.statement.request.attempt == 1)
 
@@ -182,9 +182,16 @@ test "a bad option is refused, by name" with scenarios {
   })
 }
 
-test "a bad subject is refused, with its whole argument" with scenarios {
+test "a bad subject or cheat is refused, with its whole argument" with scenarios {
   with_tool(() => {
-    for bad in ["100:", "100::shop", "100:Lot7", "100:{"a".repeat(21)}", "soon:lot7"] {
+    for bad in [
+      "100:",
+      "100::shop",
+      "105:lot7:bribe",
+      "100:Lot7",
+      "100:{"a".repeat(21)}",
+      "soon:lot7",
+    ] {
       outcome = run_command("5:lot7 {bad}")
       expect outcome.exit_code == 2 and outcome.stdout == ""
       expect outcome.stderr.starts_with("fair-filing: \"{bad}\": ")

@@ -38,11 +38,13 @@ fn setup(run: Simulation) -> Text {
     "S{scenario.liar} {scenario.lie.text} ({lies} changed or withheld)"
   }
 
+  cheats = scenario.cheats().map((filing, cheat) => "{name(:filer(filing))} {cheat.name}")
   "Servers  {charter.servers}, of which {charter.quorum()} make a quorum\n"
     + "Clocks   {clocks.join(", ")} ms\n"
     + "Windows  {charter.window_length} ms long, closed {scenario.grace} ms after they end\n"
     + "Network  up to {scenario.max_delay} ms of delay, {scenario.loss}% loss, seed {scenario.seed}\n"
     + "Liar     {liar}\n"
+    + if cheats.is_empty() { "" } else { "Cheats   {cheats.join(", ")}\n" }
 }
 
 fn windows(run: Simulation, register: Register, queue: Queue) -> Text {
@@ -78,7 +80,7 @@ fn entries(run: Simulation, positions: [Signed<Position>], queue: Queue) -> Text
       "{attempt}",
       "{signed.statement.time}",
       stamps(signed.statement),
-      if run.filers[filing - 1].stage is :acknowledged(receipt) {
+      if run.owners[filing - 1].filer.stage is :acknowledged(receipt) {
         names(receipt.signers)
       } else {
         "no receipt"

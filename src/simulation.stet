@@ -4,12 +4,11 @@ import random
 import ./audit { Auditor, Rule }
 import ./award { Award }
 import ./charter { Charter }
-import ./filer { Filer }
-import ./filing { Filing }
+import ./filing { Cheat, Filing }
 import ./liar { Liar, Lie }
 import ./message { Envelope, Outbox }
 import ./network { Delay, Network, Percent }
-import ./position { Request }
+import ./owner { Owner }
 import ./queue { Queue }
 import ./register { Register }
 import ./server { Server }
@@ -32,6 +31,16 @@ pub data Scenario {
     1 <= liar <= charter.servers,
     clock_offsets.all(offset => 0 <= offset <= skew)
 
+// By filing number.
+pub fn Scenario.cheats(self) -> Map<Int, Cheat> {
+  var cheats = Map<Int, Cheat>()
+  for index, filing in @filings {
+    if filing.cheat is some(cheat) { cheats[index + 1] = cheat }
+  }
+
+  cheats
+}
+
 pub fn Scenario.awards(self, queue: Queue) -> List<Award> {
   award.awards(queue, @filings, margin: @skew + @max_delay)
 }
@@ -41,7 +50,7 @@ pub type Simulation {
   pub readonly network: Network,
   servers: List<Server>,
   pub readonly liar: Liar,
-  pub readonly filers: List<Filer>,
+  pub readonly owners: List<Owner>,
   auditor: Auditor,
   filers_waiting: Int,
   windows_needed: Int = 0,  // enough to hold every place that's final so far
@@ -70,16 +79,15 @@ fn Simulation.play(edit self) {
 fn Simulation.new(scenario: Scenario) -> Simulation {
   charter = scenario.charter
   var network = Network(scenario.max_delay, scenario.loss, random.stream(scenario.seed, 1))
-  var servers = List<Server>(), filers = List<Filer>()
+  var servers = List<Server>(), owners = List<Owner>()
   for number in 1..=charter.servers {
     servers.push(Server(issue_key(:server(number)), charter, scenario.grace))
   }
 
   network.schedule(0, :server_heartbeat)
-  for index, Filing { sent_at, subject } in scenario.filings {
-    filing = index + 1
-    filers.push(Filer(issue_key(:filer(filing)), charter, Request { filing, attempt: 1, subject }))
-    network.schedule(sent_at, :filer_heartbeat(filing))
+  for index, filing in scenario.filings {
+    owners.push(Owner(issue_key(:filer(index + 1)), charter, filing))
+    network.schedule(filing.sent_at, :filer_heartbeat(index + 1))
   }
 
   liar = Liar(issue_key(:server(scenario.liar)), scenario.lie, random.stream(scenario.seed, 2))
@@ -88,7 +96,7 @@ fn Simulation.new(scenario: Scenario) -> Simulation {
     network,
     servers,
     liar,
-    filers,
+    owners,
     auditor: Auditor(charter),
     filers_waiting: scenario.filings.size,
   }
@@ -123,10 +131,10 @@ fn Simulation.deliver(edit self, envelope: Envelope) {
     :server(number) =>
       @servers[number - 1].on_message(envelope.message, @clock(number), edit outbox)
     :filer(filing) => {
-      edit filer = @filers[filing - 1]
-      if filer.final_place() is not none { return }
-      filer.on_message(envelope.message, edit outbox)
-      if filer.final_place() is some(place) {
+      edit owner = @owners[filing - 1]
+      if owner.is_done() { return }
+      owner.on_message(envelope.message, edit outbox)
+      if owner.filer.final_place() is some(place) {
         @filers_waiting -= 1
         @windows_needed = max(@windows_needed, @scenario.charter.window_of(place.time) + 1)
       }
@@ -163,9 +171,9 @@ fn Simulation.servers_idle_until(self) -> Int {
 }
 
 fn Simulation.beat_filer(edit self, filing: Int) {
-  if @filers[filing - 1].final_place() is not none { return }
+  if @owners[filing - 1].is_done() { return }
   var outbox = Outbox {}
-  @filers[filing - 1].ask(edit outbox)
+  @owners[filing - 1].on_heartbeat(edit outbox)
   @post(:filer(filing), outbox)
   @network.schedule_heartbeat(:filer_heartbeat(filing))
 }

@@ -3,7 +3,7 @@ import ./ballot { Phase, Proposal, Report, Vote }
 import ./fixtures { filer_key, four, server_key, votes_by }
 import ./message { Message }
 import ./page { Page }
-import ./position { Place, Position, Stamp }
+import ./position { Place, Position, Request, Stamp }
 import ./signing { SigningKey }
 
 // Every message takes exactly 1 ms, so a filing's time can be worked out by hand.
@@ -79,6 +79,12 @@ test "a false stamp can move a filing as far as an honest clock, and no further"
   (lie, time) = each((Lie.backdate, 11), (Lie.postdate, 51))
   simulation = run(Scenario { ..steady([10]), clock_offsets: [20, 0, 40, 20], lie })
   expect simulation.servers[1].pages() == [[(time, 1)]]
+}
+
+test "a shop gets the middle of the earliest clocks, where another filer gets the first to answer" {
+  filings = [Filing { sent_at: 10 }, Filing { sent_at: 10, subject: "a", cheat: :shop }]
+  simulation = run(Scenario { ..steady([]), filings, clock_offsets: [40, 30, 20, 10] })
+  expect simulation.servers[0].pages() == [[(31, 2), (41, 1)]]
 }
 
 test "a leader that tampers with the queue is replaced" {
@@ -160,7 +166,7 @@ test "on a rough network, every filing is entered once, where its filer was told
   expect simulation.is_finished()
   expect simulation.broken_rules().is_empty()
 
-  told = simulation.filers.filter_map(filer => filer.final_place())
+  told = simulation.owners.filter_map(owner => owner.filer.final_place())
   expect told.size == 12
   for register in simulation.honest_registers() {
     expect register.places().flat_map(page => page)
@@ -170,7 +176,7 @@ test "on a rough network, every filing is entered once, where its filer was told
 
 test "a filing that's late time after time gets in at last" {
   simulation = run(rough(-18, :silent))
-  expect simulation.filers.any(filer => filer.request.attempt >= 20)
+  expect simulation.owners.any(owner => owner.filer.request.attempt >= 20)
   expect simulation.is_finished() and simulation.broken_rules().is_empty()
 }
 
@@ -180,7 +186,7 @@ test "rough networks reach second attempts, entries with no receipt and third ro
     simulation => simulation.honest_registers()[0].decisions.map(decision => decision.statement)
   )
   expect votes.any(vote => vote.page.positions.any(signed => signed.statement.request.attempt > 1))
-  expect runs.any(simulation => simulation.filers.any(filer => filer.stage is :entered(_)))
+  expect runs.any(simulation => simulation.owners.any(owner => owner.filer.stage is :entered(_)))
   expect votes.any(vote => vote.round >= 3)
 }
 
@@ -231,7 +237,7 @@ test "a liar that also sends whatever it likes can't cost a filing its first att
 
   simulation.play()
   expect simulation.is_finished() and simulation.broken_rules().is_empty()
-  expect simulation.filers.all(filer => filer.request.attempt == 1)
+  expect simulation.owners.all(owner => owner.filer.request.attempt == 1)
   for register in simulation.honest_registers() {
     expect register.places().sum(page => page.size) == 12
   }

@@ -1,0 +1,59 @@
+import ./fixtures { decision_of, filer_key, four, mail_for, stamp_by }
+import ./position { Position }
+
+const first_request = Request { filing: 7, attempt: 1, subject: "lot7" }
+const second_request = Request { ..first_request, attempt: 2 }
+
+fn cheating(cheat: Cheat) -> Owner {
+  Owner(filer_key(7), four, Filing { sent_at: 0, subject: "lot7", cheat })
+}
+
+fn Owner.replies(edit self, messages: [Message]) -> List<Message> {
+  var outbox = Outbox {}
+  for message in messages { @on_message(message, edit outbox) }
+  mail_for(:server(1), edit outbox)
+}
+
+fn Owner.beat(edit self) -> List<Message> {
+  var outbox = Outbox {}
+  @on_heartbeat(edit outbox)
+  mail_for(:server(1), edit outbox)
+}
+
+// Each pair is a server and its time.
+fn stamps(request: Request, times: [(Int, Int)]) -> List<Message> {
+  times.map(((server, time)) => Message.stamp(stamp_by(server, request, time)))
+}
+
+fn asking(request: Request) -> List<Message> { [:request(filer_key(7).sign(request))] }
+
+fn locking(request: Request, times: [(Int, Int)]) -> List<Message> {
+  position = Position.of(request, times.map(((server, time)) => stamp_by(server, request, time)))
+  [:lock(filer_key(7).sign(position))]
+}
+
+test "a shop waits for every server's stamp, and signs the earliest quorum" {
+  var owner = cheating(:shop)
+  expect owner.replies(stamps(first_request, [(1, 40), (2, 20), (2, 0), (3, 30)])).is_empty()
+  expect owner.replies(stamps(Request { ..first_request, subject: none }, [(4, 0)])).is_empty()
+  expect owner.replies([:stamp(filer_key(4).sign(Stamp { request: first_request, time: 0 }))])
+    .is_empty()
+  expect owner.replies(stamps(first_request, [(4, 10)]))
+    == locking(first_request, [(4, 10), (2, 20), (3, 30)])
+}
+
+test "a shop that has a quorum signs it rather than ask again, and shops again if it's late" {
+  var owner = cheating(:shop)
+  times = [(1, 40), (2, 20), (3, 30)]
+  _ = owner.replies(stamps(first_request, times[..2]))
+  expect owner.beat() == asking(first_request)
+  expect owner.replies(stamps(first_request, times)).is_empty()
+  expect owner.beat() == locking(first_request, times)
+
+  // Stamps that come after it has signed aren't kept for the next attempt.
+  expect owner.replies(stamps(first_request, [(4, 0), (1, 40), (2, 20)])).is_empty()
+  expect owner.beat() == locking(first_request, times)
+  expect owner.replies([:decision(decision_of(0, []))]) == asking(second_request)
+  expect owner.replies(stamps(second_request, [(1, 140), (2, 120), (3, 130), (4, 110)]))
+    == locking(second_request, [(4, 110), (2, 120), (3, 130)])
+}
