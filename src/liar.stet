@@ -11,6 +11,7 @@ pub table Lie | text: Str {
   mixed       | "picks one of its tricks for each message"
   backdate    | "stamps filings a minute early"
   postdate    | "stamps filings a minute late"
+  favor       | "stamps cheats a minute early and others a minute late"
   censor      | "acknowledges filings and then leaves them out"
   reorder     | "turns each window's queue back to front"
   equivocate  | "tells half of the servers a different story"
@@ -19,16 +20,22 @@ pub table Lie | text: Str {
   honest      | "tells the truth"
 }
 
+// What `mixed` picks from. Any change to this list changes the run that each seed gives.
+const tricks: List<Lie> = Lie.all.filter(lie => lie is not :favor)
+
 const stamp_error = 60_000
 
 pub type Liar {
   key: SigningKey,
   lie: Lie,
+  cheats: Set<Int>,  // their filing numbers
   rng: Rng,
   pub readonly lies_told: Int = 0,  // messages changed or withheld
 }
 
-pub fn Liar.new(key: SigningKey, lie: Lie, rng: Rng) -> Liar { Liar { key, lie, rng } }
+pub fn Liar.new(key: SigningKey, lie: Lie, take cheats: Set<Int>, rng: Rng) -> Liar {
+  Liar { key, lie, cheats, rng }
+}
 
 // It never lies to itself, so it keeps up with the others and takes its turns as leader.
 pub fn Liar.tamper(edit self, edit outbox: Outbox) {
@@ -41,9 +48,13 @@ pub fn Liar.tamper(edit self, edit outbox: Outbox) {
 
 fn Liar.distort(edit self, lie: Lie, take message: Message, to: Party) -> Message? {
   match lie {
-    :mixed => @distort(Lie.all[@rng.below(Lie.all.size)], message, to)
+    :mixed => @distort(tricks[@rng.below(tricks.size)], message, to)
     :backdate => @misdate(message, -stamp_error)
     :postdate => @misdate(message, stamp_error)
+    :favor => {
+      is_cheat = to is :filer(filing) and @cheats.has(filing)
+      @misdate(message, if is_cheat { -stamp_error } else { stamp_error })
+    }
     :censor => @censor(message)
     :reorder => @with_own_report(message, report => @reversed(report))
     :equivocate => if to is :server(number) and number % 2 == 0 {

@@ -153,6 +153,55 @@ test "--awards prints only who gets each subject" with scenarios {
   })
 }
 
+test "a later rival that shops can win with the liar's favor, but only disputably" with scenarios {
+  command = "100:lot7 105:lot7:shop --delay 1 --lie favor"
+  expected = """
+    Servers  4, of which 3 make a quorum
+    Clocks   S1 +28, S2 +21, S3 +23, S4 +16 ms
+    Windows  500 ms long, closed 43 ms after they end
+    Network  up to 1 ms of delay, 0% loss, seed 1
+    Liar     S1 stamps cheats a minute early and others a minute late (2 messages changed or withheld)
+    Cheats   F2 shop
+
+    Window 0, 0 to 499 ms: agreed by S2 S3 S4 in round 1, led by S1
+      #  filing  sent  attempt  time  stamps [median]            acknowledged by
+      1  F2       105        1   122  S1=-59866 [S4=122] S2=127  S1 S2 S3
+      2  F1       100        1   124  S2=122 [S3=124] S1=60129   S1 S2 S3
+
+    Awards
+      lot7: F2 at 122, disputable, against F1
+
+    Audit
+      yes  Every time lies between times that honest servers gave
+      yes  Every filing is where its filer asked
+      yes  Every filing that a quorum acknowledged is in its window
+      yes  Every honest server has the same page for each closed window
+      yes  The register goes by time, and then by filing number
+      yes  No filing is entered twice
+      yes  Every subject goes to its first filing
+      yes  Every filing was settled before the run ended
+
+    """
+  with_tool(() => {
+    expect run_command(command) == CommandResult { stdout: expected }
+  })
+}
+
+test "a shop that the liar favors can't use up more than the skew" with scenarios {
+  command = "100:a 321:a:shop 100:b 322:b:shop 100:c 723:c:shop"
+    + " --servers 7 --skew 400 --delay 1 --liar 3 --lie favor --awards"
+  expected = """
+    Awards
+      a: F2 at 379, disputable, against F1
+      b: F3 at 380, disputable, against F4
+      c: F5 at 380, clear, against F6
+
+    """
+  with_tool(() => {
+    expect run_command(command) == CommandResult { stdout: expected }
+  })
+}
+
 test "a run that gives up awards only the subjects that were entered" with scenarios {
   with_tool(() => {
     outcome = run_command("100:a 900:a 900:b --delay 1 --lie honest --patience 0 --awards")

@@ -90,7 +90,9 @@ fn Simulation.new(scenario: Scenario) -> Simulation {
     network.schedule(filing.sent_at, :filer_heartbeat(index + 1))
   }
 
-  liar = Liar(issue_key(:server(scenario.liar)), scenario.lie, random.stream(scenario.seed, 2))
+  cheats = Set.of(scenario.cheats().keys())
+  liar =
+    Liar(issue_key(:server(scenario.liar)), scenario.lie, cheats, random.stream(scenario.seed, 2))
   Simulation {
     scenario,
     network,

@@ -87,6 +87,11 @@ test "a shop gets the middle of the earliest clocks, where another filer gets th
   expect simulation.servers[0].pages() == [[(31, 2), (41, 1)]]
 }
 
+// The count is from before there was a `favor`.
+test "the mixed liar picks the same tricks for a seed as it always has" {
+  expect run(Scenario { ..steady([10, 20, 150, 400]), lie: :mixed }).liar.lies_told == 25
+}
+
 test "a leader that tampers with the queue is replaced" {
   simulation = run(Scenario { ..steady([10, 20]), lie: each(:censor, :reorder, :silent) })
   for register in simulation.honest_registers() {
