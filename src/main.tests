@@ -202,6 +202,18 @@ test "a shop that the liar favors can't use up more than the skew" with scenario
   })
 }
 
+test "a swap loses its subject to a later rival, even with the liar's favor" with scenarios {
+  command = "100:lot7:swap 300:lot7 --delay 1 --lie favor --awards"
+  expected = """
+    Awards
+      lot7: F2 at 324, disputable, against F1
+
+    """
+  with_tool(() => {
+    expect run_command(command) == CommandResult { stdout: expected }
+  })
+}
+
 test "a run that gives up awards only the subjects that were entered" with scenarios {
   with_tool(() => {
     outcome = run_command("100:a 900:a 900:b --delay 1 --lie honest --patience 0 --awards")

@@ -2,20 +2,22 @@
 // hears and sends. It can sign anything with its own key.
 import ./charter { Charter }
 import ./filer { Filer }
-import ./filing { Cheat, Filing }
+import ./filing { Filing }
 import ./message { Message, Outbox }
-import ./position { Request, Stamp }
+import ./position { Position, Request, Stamp }
 import ./signing { Signed, SigningKey }
 
 pub type Owner {
-  cheat: Cheat?,
+  key: SigningKey,
+  filing: Filing,
   pub readonly filer: Filer,
   offers: List<Signed<Stamp>> = [],  // the stamps that a `shop` is keeping from its filer
 }
 
 pub fn Owner.new(key: SigningKey, charter: Charter, filing: Filing) -> Owner {
-  request = Request { filing: key.owner.number(), attempt: 1, subject: filing.subject }
-  Owner { cheat: filing.cheat, filer: Filer(key, charter, request) }
+  subject = if filing.cheat == :swap { none } else { filing.subject }
+  request = Request { filing: key.owner.number(), attempt: 1, subject }
+  Owner { key, filing, filer: Filer(key, charter, request) }
 }
 
 pub fn Owner.is_done(self) -> Bool { @filer.final_place() is not none }
@@ -25,15 +27,33 @@ pub fn Owner.on_heartbeat(edit self, edit outbox: Outbox) {
   if @offers.size >= @filer.charter.quorum() {
     @take_earliest_offers(edit outbox)
   } else {
-    @filer.ask(edit outbox)
+    @ask(edit outbox)
   }
 }
 
 pub fn Owner.on_message(edit self, message: Message, edit outbox: Outbox) {
-  match @cheat {
+  match @filing.cheat {
     none => @filer.on_message(message, edit outbox)
     some(:shop) => @shop(message, edit outbox)
+    some(:swap) => @swap(message, edit outbox)
   }
+}
+
+// What a `swap` is sending in place of its filer's position, which is for no subject.
+pub fn Owner.swapped_position(self) -> Position? {
+  :locking(signed, _) = @filer.stage else return none
+  if @filer.request.subject == @filing.subject { return none }
+  Position { ..signed.statement, request: Request { ..@filer.request, subject: @filing.subject } }
+}
+
+fn Owner.ask(self, edit outbox: Outbox) {
+  position = @swapped_position() else return @filer.ask(edit outbox)
+  outbox.send_to_servers(@filer.charter, :lock(@key.sign(position)))
+}
+
+fn Owner.file_honestly(edit self, attempt: Int) {
+  request = Request { ..@filer.request, attempt, subject: @filing.subject }
+  @filer = Filer(@key, @filer.charter, request)
 }
 
 fn Owner.shop(edit self, message: Message, edit outbox: Outbox) {
@@ -48,4 +68,12 @@ fn Owner.take_earliest_offers(edit self, edit outbox: Outbox) {
   for stamp in replace(edit @offers, []).sorted_by(offer => offer.statement.time) {
     @filer.on_message(:stamp(stamp), edit outbox)
   }
+}
+
+fn Owner.swap(edit self, message: Message, edit outbox: Outbox) {
+  if @filer.request.attempt > 1 { return @filer.on_message(message, edit outbox) }
+  var withheld = Outbox {}
+  @filer.on_message(message, edit withheld)
+  if @filer.request.attempt > 1 { @file_honestly(@filer.request.attempt) }
+  if not withheld.envelopes.is_empty() { @ask(edit outbox) }
 }

@@ -1,5 +1,5 @@
 import ./fixtures { decision_of, filer_key, four, mail_for, stamp_by }
-import ./position { Position }
+import ./filing { Cheat }
 
 const first_request = Request { filing: 7, attempt: 1, subject: "lot7" }
 const second_request = Request { ..first_request, attempt: 2 }
@@ -56,4 +56,20 @@ test "a shop that has a quorum signs it rather than ask again, and shops again i
   expect owner.replies([:decision(decision_of(0, []))]) == asking(second_request)
   expect owner.replies(stamps(second_request, [(1, 140), (2, 120), (3, 130), (4, 110)]))
     == locking(second_request, [(4, 110), (2, 120), (3, 130)])
+}
+
+test "a swap puts stamps for no subject to its own, and is honest once that window is decided" {
+  var owner = cheating(:swap)
+  blank = Request { ..first_request, subject: none }
+  times = [(1, 10), (2, 20), (3, 30)]
+  position =
+    Position.of(first_request, times.map(((server, time)) => stamp_by(server, blank, time)))
+  swapped = Message.lock(filer_key(7).sign(position))
+  expect owner.beat() == asking(blank)
+  expect owner.replies(stamps(blank, times)) == [swapped]
+  expect owner.replies([:decision(decision_of(1, []))]).is_empty()
+  expect owner.beat() == [swapped]
+  expect owner.replies([:decision(decision_of(0, []))]) == asking(second_request)
+  expect owner.replies(stamps(second_request, times)) == locking(second_request, times)
+  expect owner.beat() == locking(second_request, times)
 }

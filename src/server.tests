@@ -39,6 +39,14 @@ test "asking early for one subject gets no early stamp for another" {
   }
 }
 
+test "a position that puts its stamps to another subject isn't acknowledged or reported" {
+  var server = first_server()
+  position = position_at(7, 7).statement
+  swapped = Position { ..position, request: Request { ..position.request, subject: "lot7" } }
+  expect server.replies(:filer(7), :lock(filer_key(7).sign(swapped))).is_empty()
+  expect server.sent_at(130) == [:report(server_key(1).sign(report_of(1, [])))]
+}
+
 test "a window takes locks until its grace period is over" {
   var server = first_server()
   expect server.sent_at(129).is_empty()
