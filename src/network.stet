@@ -36,10 +36,16 @@ pub fn Network.send(edit self, from: Party, take envelope: Envelope) {
 // Heartbeats are just over a round trip apart. This skips to the last one before `idle_until`, but
 // never past another event, which might end the idleness.
 pub fn Network.schedule_heartbeat(edit self, take heartbeat: Event, idle_until: Int = 0) {
-  period = 2 * @max_delay + 1
-  quiet_until = min(idle_until, @queue.peek()?.time else idle_until)
-  @schedule(@now + period * max((quiet_until - @now - 1) / period, 1), heartbeat)
+  @schedule_heartbeat_before(min(idle_until, @queue.peek()?.time else idle_until), heartbeat)
 }
+
+// Skips to the last heartbeat before this time, whatever else happens first.
+pub fn Network.schedule_heartbeat_before(edit self, time: Int, take heartbeat: Event) {
+  period = @heartbeat_period()
+  @schedule(@now + period * max((time - @now - 1) / period, 1), heartbeat)
+}
+
+pub fn Network.heartbeat_period(self) -> Int { 2 * @max_delay + 1 }
 
 pub fn Network.schedule(edit self, time: Int, take event: Event) {
   @queue.push(Scheduled { time, serial: @next_serial, event }, is_sooner)

@@ -14,6 +14,8 @@ import ./register { Register }
 import ./server { Server }
 import ./signing { Party, issue_key }
 
+const swap_repeats_played = 1000
+
 pub data Scenario {
   charter: Charter,
   filings: List<Filing>,     // in order of filing number
@@ -177,7 +179,17 @@ fn Simulation.beat_filer(edit self, filing: Int) {
   var outbox = Outbox {}
   @owners[filing - 1].on_heartbeat(edit outbox)
   @post(:filer(filing), outbox)
-  @network.schedule_heartbeat(:filer_heartbeat(filing))
+  @network.schedule_heartbeat_before(@filer_idle_until(filing), :filer_heartbeat(filing))
+}
+
+// A swapped position gets no answer until its window has closed, which may be years away. So only
+// the last of its repeats are played, which is all of them in an ordinary run.
+fn Simulation.filer_idle_until(self, filing: Int) -> Int {
+  position = @owners[filing - 1].swapped_position() else return @network.now
+  charter = @scenario.charter
+  end = (charter.window_of(position.time) + 1) * charter.window_length
+  first_close = end + @scenario.grace - (@scenario.clock_offsets.max() else 0)
+  first_close - swap_repeats_played * @network.heartbeat_period()
 }
 
 fn Simulation.post(edit self, from: Party, take outbox: Outbox) {

@@ -296,3 +296,15 @@ test "skipping idle heartbeats changes nothing in a run" (seed: Int, lie: Lie) {
   expect simulation.honest_registers().map(register => register.decisions)
     == model.honest_registers().map(register => register.decisions)
 }
+
+// The window closes at its end plus 50 ms of grace. Agreeing on it takes four trips, and then a
+// lock, the decision and a new request take one each.
+test "a swap starts again as soon as its window is decided, and takes no work to wait" {
+  window_length = each(1000, 10_000, 1_000_000_000_000)
+  filings = List.filled(3, Filing { sent_at: 10, subject: "a", cheat: :swap })
+  charter = Charter { ..four, window_length }
+  simulation = run(Scenario { ..steady([]), charter, filings, patience: 3 * window_length })
+  expect simulation.is_finished() and simulation.broken_rules().is_empty()
+  time = window_length + 57
+  expect simulation.servers[0].pages() == [[], [(time, 1), (time, 2), (time, 3)]]
+}
