@@ -22,12 +22,15 @@ type Pages = List<List<Entry>>
 
 pub type Auditor {
   charter: Charter,
+  doubles: Set<Int>,  // the filings whose filers file twice
   honest_times: Map<Request, Set<Int>> = Map(),
   asked_for: Set<Entry> = Set(),
   acknowledged_by: Map<Place, Set<Party>> = Map(),
 }
 
-pub fn Auditor.new(charter: Charter) -> Auditor { Auditor { charter } }
+pub fn Auditor.new(charter: Charter, take doubles: Set<Int> = Set()) -> Auditor {
+  Auditor { charter, doubles }
+}
 
 // Call this for every message that's sent, even one that's then lost.
 pub fn Auditor.overhear(edit self, message: Message, is_honest: Bool) {
@@ -64,9 +67,22 @@ fn Auditor.holds(self, rule: Rule, pages: Pages, longest: Pages) -> Bool {
     :not_left_out => @has_all_acknowledged(pages)
     :same_pages => pages == longest[..pages.size]
     :in_order => entries.map(entry => (entry.time, entry.request.filing)).is_sorted()
-    :entered_once => Set.of(entries.map(entry => entry.request.filing)).size == entries.size
+    :entered_once => @is_entered_once(entries, Queue.of(entries))
     :first_wins => goes_to_first_filings(entries, Queue.of(entries))
   }
+}
+
+// A filing has one row with a number. Only a `double` may have one more, later and without.
+fn Auditor.is_entered_once(self, entries: [Entry], queue: Queue) -> Bool {
+  var rows = Map<Int, Int>()
+  for entry in entries {
+    filing = entry.request.filing
+    rows.increment(filing)
+    if rows[filing] > (if @doubles.has(filing) { 2 } else { 1 }) { return false }
+    if (queue.number_of(entry) is not none) != (rows[filing] == 1) { return false }
+  }
+
+  true
 }
 
 // The queue is what the awards are printed from.

@@ -66,6 +66,20 @@ test "a filing that's entered at two of its attempts is entered twice" {
   expect auditor.broken_in([[[entries[0]], [entries[1]]]]) == [:entered_once]
 }
 
+test "only a double may have a second row, which has no number, and nobody may have a third" {
+  auditor = Auditor(four, doubles: Set.of([1]))
+  (filing, count) = (each(1, 2), each(1..=3))
+  rows = List.filled_by(count, i => entry_at(10 + i, filing, attempt: i + 1))
+  expect auditor.is_entered_once(rows, Queue.of(rows)) == (count == 1 or (filing, count) == (1, 2))
+}
+
+test "a double's number on its later row, or on both, is noticed" {
+  auditor = Auditor(four, doubles: Set.of([1]))
+  (early, late) = (entry_at(10, 1), entry_at(20, 1, attempt: 2))
+  expect not auditor.is_entered_once([early, late], Queue.of([late]))
+  expect not auditor.is_entered_once([early, early], Queue.of([early]))
+}
+
 test "a subject that goes to a later filing, to nobody or without an entry is noticed" {
   (early, late, other) = (entry_at(10, 2, "a"), entry_at(20, 1, "a"), entry_at(30, 3, "b"))
   expect goes_to_first_filings([early, late], Queue.of([early, late]))

@@ -4,7 +4,7 @@ import ./position { Subject }
 // About 30 years. The limit keeps sums of times from overflowing.
 pub type Milliseconds = Int where 0 <= it <= 1_000_000_000_000
 
-pub type Cheat = shop | swap
+pub type Cheat = shop | double | swap
 
 pub data Filing {
   sent_at: Int,  // when its first attempt is sent

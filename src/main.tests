@@ -203,14 +203,61 @@ test "a shop that the liar favors can't use up more than the skew" with scenario
 }
 
 test "a swap loses its subject to a later rival, even with the liar's favor" with scenarios {
-  command = "100:lot7:swap 300:lot7 --delay 1 --lie favor --awards"
+  command = "100:lot7:swap 300:lot7 100:lot8:double --delay 1 --lie favor --awards"
   expected = """
     Awards
       lot7: F2 at 324, disputable, against F1
+      lot8: F3 at 122, unopposed
 
     """
   with_tool(() => {
     expect run_command(command) == CommandResult { stdout: expected }
+  })
+}
+
+test "a double's later place has no number, and each place has its row" with scenarios {
+  command = "473:lot7:double 475:lot7 600 --delay 1 --lie honest"
+  expected = """
+    Servers  4, of which 3 make a quorum
+    Clocks   S1 +28, S2 +21, S3 +23, S4 +16 ms
+    Windows  500 ms long, closed 43 ms after they end
+    Network  up to 1 ms of delay, 0% loss, seed 1
+    Liar     none
+    Cheats   F1 double
+
+    Window 0, 0 to 499 ms: agreed by S1 S3 S4 in round 1, led by S1
+      #  filing  sent  attempt  time  stamps [median]         acknowledged by
+      1  F1       473        1   497  S2=495 [S3=497] S1=502  S1 S2 S3
+      2  F2       475        1   499  S2=497 [S3=499] S1=504  S1 S2 S3
+
+    Window 1, 500 to 999 ms: agreed by S1 S3 S4 in round 1, led by S2
+      #  filing  sent  attempt  time  stamps [median]         acknowledged by
+      -  F1       473        2   501  S2=499 [S3=501] S1=506  S1 S2 S3
+      3  F3       600        1   624  S2=622 [S3=624] S1=629  S1 S2 S3
+
+    Awards
+      lot7: F1 at 497, disputable, against F2
+
+    Audit
+      yes  Every time lies between times that honest servers gave
+      yes  Every filing is where its filer asked
+      yes  Every filing that a quorum acknowledged is in its window
+      yes  Every honest server has the same page for each closed window
+      yes  The register goes by time, and then by filing number
+      yes  No filing is entered twice
+      yes  Every subject goes to its first filing
+      yes  Every filing was settled before the run ended
+
+    """
+  with_tool(() => {
+    expect run_command(command) == CommandResult { stdout: expected }
+  })
+}
+
+test "the cheats are listed by filing number" with scenarios {
+  with_tool(() => {
+    expect run_command("30:b:swap 20:a 10:a:double 5:c:shop --lie honest").stdout
+      .contains("\nLiar     none\nCheats   F1 swap, F3 double, F4 shop\n\nWindow 0")
   })
 }
 

@@ -4,13 +4,14 @@ import ./charter { Charter }
 import ./filer { Filer }
 import ./filing { Filing }
 import ./message { Message, Outbox }
-import ./position { Position, Request, Stamp }
-import ./signing { Signed, SigningKey }
+import ./position { Entry, Place, Position, Request, Stamp }
+import ./signing { Cosigned, Signed, SigningKey }
 
 pub type Owner {
   key: SigningKey,
   filing: Filing,
   pub readonly filer: Filer,
+  first_filer: Filer? = none,        // a `double` keeps it once its place is final
   offers: List<Signed<Stamp>> = [],  // the stamps that a `shop` is keeping from its filer
 }
 
@@ -21,6 +22,27 @@ pub fn Owner.new(key: SigningKey, charter: Charter, filing: Filing) -> Owner {
 }
 
 pub fn Owner.is_done(self) -> Bool { @filer.final_place() is not none }
+
+// One for each time that it has filed.
+pub fn Owner.filers(self) -> List<Filer> {
+  if @first_filer is some(first) { [first, @filer] } else { [@filer] }
+}
+
+pub fn Owner.final_places(self) -> List<Place> {
+  @filers().filter_map(filer => filer.final_place())
+}
+
+// Two attempts at the same time have the same place, so if this one got no receipt, the other's
+// will do.
+pub fn Owner.receipt_for(self, entry: Entry) -> Cosigned<Place>? {
+  for filer in @filers().sorted_by(each => each.request != entry.request) {
+    if filer.stage is :acknowledged(receipt) and receipt.statement == entry.place() {
+      return receipt
+    }
+  }
+
+  none
+}
 
 // Call it to begin, and then once in each round trip.
 pub fn Owner.on_heartbeat(edit self, edit outbox: Outbox) {
@@ -35,6 +57,7 @@ pub fn Owner.on_message(edit self, message: Message, edit outbox: Outbox) {
   match @filing.cheat {
     none => @filer.on_message(message, edit outbox)
     some(:shop) => @shop(message, edit outbox)
+    some(:double) => @double(message, edit outbox)
     some(:swap) => @swap(message, edit outbox)
   }
 }
@@ -68,6 +91,14 @@ fn Owner.take_earliest_offers(edit self, edit outbox: Outbox) {
   for stamp in replace(edit @offers, []).sorted_by(offer => offer.statement.time) {
     @filer.on_message(:stamp(stamp), edit outbox)
   }
+}
+
+fn Owner.double(edit self, message: Message, edit outbox: Outbox) {
+  @filer.on_message(message, edit outbox)
+  if @first_filer is not none or @filer.final_place() is none { return }
+  @first_filer = @filer
+  @file_honestly(@filer.request.attempt + 1)
+  @ask(edit outbox)
 }
 
 fn Owner.swap(edit self, message: Message, edit outbox: Outbox) {

@@ -1,4 +1,4 @@
-import ./fixtures { decision_of, filer_key, four, mail_for, stamp_by }
+import ./fixtures { decision_of, filer_key, four, mail_for, server_key, stamp_by }
 import ./filing { Cheat }
 
 const first_request = Request { filing: 7, attempt: 1, subject: "lot7" }
@@ -72,4 +72,49 @@ test "a swap puts stamps for no subject to its own, and is honest once that wind
   expect owner.replies([:decision(decision_of(0, []))]) == asking(second_request)
   expect owner.replies(stamps(second_request, times)) == locking(second_request, times)
   expect owner.beat() == locking(second_request, times)
+}
+
+fn acknowledgments(time: Int, servers: [Int]) -> List<Message> {
+  servers.map(server => Message.acknowledgment(server_key(server).sign(Place { time, filing: 7 })))
+}
+
+// Servers 1 to 3 acknowledged its first attempt at 20, and its second has been stamped.
+fn double_stamped_again_at(time: Int) -> Owner {
+  var owner = cheating(:double)
+  _ = owner.replies(stamps(first_request, [(1, 20), (2, 20), (3, 20)]))
+  expect owner.replies(acknowledgments(20, [1, 2, 3])) == asking(second_request)
+  _ = owner.replies(stamps(second_request, [(1, time), (2, time), (3, time)]))
+  expect not owner.is_done()
+  owner
+}
+
+fn Owner.receipt_signers(self, request: Request, time: Int) -> List<Int>? {
+  (try @receipt_for(Entry { request, time })).signers.map(signer => signer.number())
+}
+
+test "a double files once more as soon as its place is final, and keeps both receipts" {
+  time = each(15, 20, 25)
+  var owner = double_stamped_again_at(time)
+  expect owner.replies(acknowledgments(time, [2, 3, 4])).is_empty()
+  expect owner.is_done() and owner.final_places().map(place => place.time) == [20, time]
+  expect owner.receipt_signers(first_request, 20) == [1, 2, 3]
+  expect owner.receipt_signers(second_request, time) == [2, 3, 4]
+}
+
+test "a double's receipt is never shown for its other place" {
+  expect double_stamped_again_at(25).receipt_signers(second_request, 25) is none
+  expect double_stamped_again_at(20).receipt_signers(second_request, 20) == [1, 2, 3]
+}
+
+test "a double's second filing starts again if it misses its window" {
+  var owner = double_stamped_again_at(125)
+  expect owner.replies([:decision(decision_of(1, []))])
+    == asking(Request { ..first_request, attempt: 3 })
+  expect not owner.is_done()
+}
+
+test "a double files again when it finds its first place on the page, with no receipt" {
+  var owner = cheating(:double)
+  _ = owner.replies(stamps(first_request, [(1, 7), (2, 7), (3, 7)]))
+  expect owner.replies([:decision(decision_of(0, [7]))]) == asking(second_request)
 }

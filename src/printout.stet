@@ -72,15 +72,16 @@ fn entries(run: Simulation, positions: [Signed<Position>], queue: Queue) -> Text
     ["#", "filing", "sent", "attempt", "time", "stamps [median]", "acknowledged by"],
   ]
   for signed in positions {
-    Request { filing, attempt, .. } = signed.statement.request
+    entry = Entry.of(signed.statement)
+    Request { filing, attempt, .. } = entry.request
     rows.push([
-      if queue.number_of(Entry.of(signed.statement)) is some(number) { "{number}" } else { "-" },
+      if queue.number_of(entry) is some(number) { "{number}" } else { "-" },
       name(:filer(filing)),
       "{run.scenario.filings[filing - 1].sent_at}",
       "{attempt}",
       "{signed.statement.time}",
       stamps(signed.statement),
-      if run.owners[filing - 1].filer.stage is :acknowledged(receipt) {
+      if run.owners[filing - 1].receipt_for(entry) is some(receipt) {
         names(receipt.signers)
       } else {
         "no receipt"

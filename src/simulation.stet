@@ -92,16 +92,18 @@ fn Simulation.new(scenario: Scenario) -> Simulation {
     network.schedule(filing.sent_at, :filer_heartbeat(index + 1))
   }
 
-  cheats = Set.of(scenario.cheats().keys())
+  cheats = scenario.cheats()
+  favored = Set.of(cheats.keys())
   liar =
-    Liar(issue_key(:server(scenario.liar)), scenario.lie, cheats, random.stream(scenario.seed, 2))
+    Liar(issue_key(:server(scenario.liar)), scenario.lie, favored, random.stream(scenario.seed, 2))
+  doubles = Set.of(cheats.keys().filter(filing => cheats[filing] is :double))
   Simulation {
     scenario,
     network,
     servers,
     liar,
     owners,
-    auditor: Auditor(charter),
+    auditor: Auditor(charter, doubles),
     filers_waiting: scenario.filings.size,
   }
 }
@@ -138,9 +140,11 @@ fn Simulation.deliver(edit self, envelope: Envelope) {
       edit owner = @owners[filing - 1]
       if owner.is_done() { return }
       owner.on_message(envelope.message, edit outbox)
-      if owner.filer.final_place() is some(place) {
+      if owner.is_done() {
         @filers_waiting -= 1
-        @windows_needed = max(@windows_needed, @scenario.charter.window_of(place.time) + 1)
+        for place in owner.final_places() {
+          @windows_needed = max(@windows_needed, @scenario.charter.window_of(place.time) + 1)
+        }
       }
     }
   }
