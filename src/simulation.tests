@@ -1,9 +1,10 @@
 import random { Rng }
+import ./award { Verdict, Win }
 import ./ballot { Phase, Proposal, Report, Vote }
 import ./fixtures { filer_key, four, server_key, votes_by }
 import ./message { Message }
 import ./page { Page }
-import ./position { Place, Position, Request, Stamp }
+import ./position { Entry, Place, Position, Request, Stamp, Subject }
 import ./signing { SigningKey }
 
 // Every message takes exactly 1 ms, so a filing's time can be worked out by hand.
@@ -307,4 +308,130 @@ test "a swap starts again as soon as its window is decided, and takes no work to
   expect simulation.is_finished() and simulation.broken_rules().is_empty()
   time = window_length + 57
   expect simulation.servers[0].pages() == [[], [(time, 1), (time, 2), (time, 3)]]
+}
+
+// A rough network with rivals, half of whom cheat. Some cheats file twice, so it gets twice as
+// long.
+fn contested(seed: Int, lie: Lie) -> Scenario {
+  base = rough(seed, lie)
+  var rng = random.stream(seed, 4)
+  subjects: List<Subject> = ["a", "b", "c", "d", "e"]
+  filings = base.filings.map(filing => {
+    subject = subjects.get(rng.below(6)) else return filing
+    Filing { ..filing, subject, cheat: Cheat.all.get(rng.below(6)) }
+  })
+
+  Scenario { ..base, filings, patience: 2 * base.patience }
+}
+
+// A slow model of the awards, from the ticket's words.
+fn model_win(scenario: Scenario, register: [Entry], subject: Subject) -> Win? {
+  winner = try register.first_where(entry => entry.request.subject == subject)
+  var rivals = List<Int>(), verdict = Verdict.clear
+  for index, filing in scenario.filings {
+    if filing.subject != subject or index + 1 == winner.request.filing { continue }
+    rivals.push(index + 1)
+    counting = register.first_where(entry => entry.request.filing == index + 1)
+    lead = counting.map(entry => entry.time - winner.time) else 0
+    if counting?.request.attempt != 1 or lead < scenario.skew + scenario.max_delay {
+      verdict = :disputable
+    }
+  }
+
+  Win { winner, verdict: if rivals.is_empty() { :unopposed } else { verdict }, rivals }
+}
+
+test "among cheats, every filing has one number, its own subject and the places that it was told" (
+  seed: Int,
+  lie: Lie,
+) {
+  scenario = contested(seed, lie)
+  simulation = run(scenario)
+  expect simulation.is_finished() and simulation.broken_rules().is_empty()
+  for index, owner in simulation.owners {
+    expect owner.final_places().size == if scenario.filings[index].cheat == :double { 2 } else { 1 }
+  }
+
+  told = Set.of(simulation.owners.flat_map(owner => owner.final_places()))
+  for register in simulation.honest_registers() {
+    entries = register.entries()
+    queue = Queue.of(entries)
+    expect entries.size == told.size and Set.of(entries.map(entry => entry.place())) == told
+    expect entries.filter_map(entry => queue.number_of(entry)) == List.filled_by(12, i => i + 1)
+    for entry in entries {
+      filing = scenario.filings[entry.request.filing - 1]
+      expect entry.request.subject == filing.subject
+      expect filing.cheat != :swap or entry.request.attempt > 1
+    }
+  }
+}
+
+test "whenever a run is cut short, each server's awards follow the model and will never change" (
+  seed: Int,
+  lie: Lie,
+) {
+  scenario = contested(seed, lie)
+  final = Queue.of(run(scenario).honest_registers()[0].entries())
+  patience = random.stream(seed, 5).below(400)
+  for register in run(Scenario { ..scenario, patience }).honest_registers() {
+    for Award { subject, win } in scenario.awards(Queue.of(register.entries())) {
+      expect win == model_win(scenario, register.entries(), subject)
+      expect win is none or win?.winner == final.winners.get(subject)
+    }
+  }
+}
+
+// Nothing is lost, and each pair of rivals is sent about as far apart as the clocks can hide. The
+// clocks are at the two ends of the skew, which is the worst case.
+fn close_race(seed: Int, lie: Lie) -> Scenario {
+  base = contested(seed, lie)
+  var rng = random.stream(seed, 5)
+  (skew, max_delay) = (rng.below(6), rng.between(1, 4))
+  filings = List.filled_by(12, i => Filing {
+    sent_at: 45 * (i / 2) + rng.below(2 * (skew + max_delay)),
+    subject: Subject.of("{i / 2}"),
+    cheat: base.filings[i].cheat,
+  })
+
+  clock_offsets = base.clock_offsets.map(_ => skew * rng.below(2))
+  Scenario { ..base, filings, clock_offsets, skew, max_delay, grace: rng.below(20), loss: 0 }
+}
+
+// Each win over a rival, and whether the winner was really sent before them all.
+fn contests(scenario: Scenario) -> List<(Verdict, Bool)> {
+  simulation = run(scenario)
+  expect simulation.is_finished() and simulation.broken_rules().is_empty()
+  awards = scenario.awards(Queue.of(simulation.honest_registers()[0].entries()))
+  awards.filter_map(award => award.win).map(win => {
+    sent_at = scenario.filings[win.winner.request.filing - 1].sent_at
+    (win.verdict, win.rivals.all(rival => sent_at < scenario.filings[rival - 1].sent_at))
+  })
+}
+
+test "with no loss, a clear winner was really sent before every rival" (seed: Int, lie: Lie) {
+  expect not contests(close_race(seed, lie)).has((:clear, false))
+}
+
+test "close races have clear wins, and disputable ones by a filing that wasn't sent first" {
+  outcomes = List.filled_by(40, seed => contests(close_race(seed, :favor))).flat_map(each => each)
+  expect Set.of(outcomes) == Set.of([(:clear, true), (:disputable, true), (:disputable, false)])
+}
+
+// Its filings are 4 ms apart, and the liar's tricks choose among clocks that are 4 and 8 ms apart.
+test "a double's second filing can come before its first, or at the same time" {
+  filings = [Filing { sent_at: 10, subject: "a", cheat: :double }]
+  var orders = Set<Int>()
+  for seed in 0..100 {
+    scenario = Scenario { ..steady([]), filings, clock_offsets: [0, 20, 12, 16], lie: :mixed, seed }
+    simulation = run(scenario)
+    expect simulation.is_finished() and simulation.broken_rules().is_empty()
+    [first, second] = simulation.owners[0].final_places() else panic("it didn't file twice")
+    orders.add((second.time - first.time).sign())
+
+    entries = simulation.honest_registers()[0].entries()
+    expect entries.size == if first == second { 1 } else { 2 }
+    expect Queue.of(entries).entries.map(entry => entry.time) == [min(first.time, second.time)]
+  }
+
+  expect orders == Set.of([-1, 0, 1])
 }
