@@ -3,7 +3,7 @@ import io
 import random
 import ./audit { Rule }
 import ./charter { Charter, ServerCount }
-import ./filing { Filing, Milliseconds }
+import ./filing { Filing, Milliseconds, Mistake }
 import ./liar { Lie }
 import ./network { Percent }
 import ./printout
@@ -66,12 +66,15 @@ fn Options.scenario(self) -> Scenario {
   }
 }
 
-// An argument that's more than a time is quoted.
+type BadFiling { argument: Text, mistake: Mistake }
+
 fn read_filing(argument: Str) -> Filing {
-  Filing.parse(argument) catch mistake {
-    message: LogLine = if argument.has(':') { "{argument}: {mistake.text}" } else { mistake.text }
-    fail cli.invalid("fair-filing", message)
-  }
+  Filing.parse(argument) catch mistake { fail BadFiling { argument, mistake } }
+}
+
+// An argument that's more than a time is quoted.
+fn BadFiling.message(self) -> LogLine {
+  if @argument.has(':') { "{@argument}: {@mistake.text}" } else { @mistake.text }
 }
 
 fn main() -> u8 {
@@ -81,7 +84,10 @@ fn main() -> u8 {
   }
 
   options = cli.read<Options>("fair-filing") catch e { return cli.report(e) }
-  scenario = options.scenario() catch e { return cli.report(e) }
+  scenario = options.scenario() catch e {
+    return io.report(2, "fair-filing: {e.message()} (see --help)")
+  }
+
   run = simulation.run(scenario)
   conclude(run, run.broken_rules(), only_awards: options.awards)
 }
