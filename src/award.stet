@@ -13,6 +13,24 @@ pub data Award { subject: Subject, win: Win? }
 
 // One for each subject, in ASCII order. The margin is the skew plus the delay.
 pub fn awards(queue: Queue, filings: [Filing], margin: Int) -> List<Award> {
+  // No subject is listed twice, and each goes to the queue's winner.
+  claim every j in 0..result.size {
+    every i in 0..j { result[i].subject != result[j].subject }
+  }
+
+  claim every award in result { award.win?.winner == queue.winners.get(award.subject) }
+
+  // A win is clear only if every rival is far enough behind.
+  claim every award in result {
+    if award.win is some(win) and win.verdict is :clear {
+      every index, filing in filings {
+        if filing.subject == award.subject and index + 1 != win.winner.request.filing {
+          is_far_behind(queue, index + 1, win.winner, margin)
+        }
+      }
+    }
+  }
+
   contenders = contenders_by_subject(filings)
   contenders.keys().sorted().map(subject => {
     win = queue.winners.get(subject)
@@ -21,7 +39,22 @@ pub fn awards(queue: Queue, filings: [Filing], margin: Int) -> List<Award> {
   })
 }
 
+// The filing counts at its first attempt, and that's at least the margin later than the winner.
+pub spec fn is_far_behind(queue: Queue, filing: Int, winner: Entry, margin: Int) -> Bool {
+  any entry in queue.entries {
+    entry.request.filing == filing
+      and entry.request.attempt == 1
+      and entry.time - winner.time >= margin
+  }
+}
+
 fn contenders_by_subject(filings: [Filing]) -> Map<Subject, List<Int>> {
+  claim every index, filing in filings {
+    if filing.subject is some(subject) {
+      result.get(subject) is some(listed) and listed.has(index + 1)
+    }
+  }
+
   var contenders = Map<Subject, List<Int>>()
   for index, filing in filings {
     if filing.subject is some(subject) { contenders.get_or_insert(subject, []).push(index + 1) }
@@ -31,6 +64,11 @@ fn contenders_by_subject(filings: [Filing]) -> Map<Subject, List<Int>> {
 }
 
 fn judge(queue: Queue, winner: Entry, contenders: [Int], margin: Int) -> Win {
+  claim result.winner == winner
+  claim (result.verdict is :disputable) == any filing in contenders {
+    filing != winner.request.filing and not is_far_behind(queue, filing, winner, margin)
+  }
+
   rivals = contenders.filter(filing => filing != winner.request.filing)
   verdict: Verdict = if rivals.is_empty() {
     :unopposed
