@@ -37,10 +37,12 @@ pub type Filer {
     }
   }
   claim if @current_place() is some(place) { place.filing == @request.filing }
+  claim every position in @positions { position.request.subject == @request.subject }
   // A final place never changes, and it forgets nothing that it signed.
   claim every method {
     (if (old self).final_place() is some(place) { @final_place() == place })
       and @request.filing == old @request.filing
+      and @request.subject == old @request.subject
       and (old @positions).is_prefix_of(@positions)
   }
 

@@ -60,7 +60,7 @@ pub proof fn receipt_is_honored(notary: Notary, server: Party, receipt: Cosigned
 }
 
 // Each position in an honest register is in the right window, was signed by its own filer, and has
-// a time between two that honest servers gave that attempt.
+// a time between two that honest servers gave that attempt for that subject.
 pub proof fn registered_times_are_fair(notary: Notary, server: Party, window: Int) {
   require notary.is_possible()
   claim if notary.page(server, window) is some(page) {
@@ -139,7 +139,8 @@ pub proof fn filing_is_entered_once(notary: Notary, filer: Filer, server: Party,
   filing_is_where_its_filer_asks(notary, filer, server, windows)
 }
 
-// No honest register has a filing anywhere but at the place that its filer last signed.
+// No honest register has a filing anywhere but at the place that its filer last signed, or under
+// another subject.
 pub proof fn filing_is_where_its_filer_asks(
   notary: Notary,
   filer: Filer,
@@ -150,6 +151,7 @@ pub proof fn filing_is_where_its_filer_asks(
   claim every entry in notary.entries(server, windows) {
     if entry.statement.request.filing == filer.request.filing {
       filer.current_place() == entry.statement.place()
+        and entry.statement.request.subject == filer.request.subject
     }
   }
 
@@ -159,6 +161,7 @@ pub proof fn filing_is_where_its_filer_asks(
       prove every position in page.positions {
         if position.statement.request.filing == filer.request.filing {
           filer.current_place() == position.statement.place()
+            and position.statement.request.subject == filer.request.subject
         }
       } by {
         entered_position_is_current(notary, filer, server, windows - 1, position)
@@ -197,6 +200,7 @@ proof fn entered_position_is_current(
   require notary.page(server, window) is some(page) and page.positions.has(position)
   require position.statement.request.filing == filer.request.filing
   claim filer.current_place() == position.statement.place()
+  claim position.statement.request.subject == filer.request.subject
 
   registered_times_are_fair(notary, server, window)
   place = position.statement.place()

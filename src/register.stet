@@ -25,9 +25,23 @@ pub fn Register.decision_for(self, window: Int) -> read Cosigned<Vote>? {
 
 // All its pages, one after another.
 pub fn Register.entries(self) -> List<Entry> {
-  @decisions.flat_map(
-    votes => votes.statement.page.positions.map(signed => Entry.of(signed.statement))
-  )
+  claim result == entries_in(@decisions, @decisions.size)
+
+  var entries = List<Entry>()
+  for window, votes in @decisions {
+    invariant entries == entries_in(@decisions, window)
+
+    entries.append(votes.statement.page.positions.map(signed => Entry.of(signed.statement)))
+  }
+
+  entries
+}
+
+// The entries in the first windows.
+pub spec fn entries_in(decisions: [Cosigned<Vote>], windows: Int) -> [Entry] {
+  votes = decisions.get(windows - 1) else return []
+  entries_in(decisions, windows - 1)
+    + votes.statement.page.positions.map(signed => Entry.of(signed.statement))
 }
 
 // Returns false if the votes decide nothing, or their window is already decided.
