@@ -202,9 +202,10 @@ fn wild_number(edit rng: Rng, limit: Int) -> Int {
 }
 
 // Anything that a server can sign without having heard from another.
-fn wild_message(key: SigningKey, edit rng: Rng) -> Message {
+fn wild_message(key: SigningKey, filings: [Filing], edit rng: Rng) -> Message {
   (window, round) = (wild_number(edit rng, 6), wild_number(edit rng, 5))
-  request = Request { filing: rng.between(1, 12), attempt: rng.between(1, 2) }
+  filing = rng.between(1, 12)
+  request = Request { filing, attempt: rng.between(1, 2), subject: filings[filing - 1].subject }
   time = wild_number(edit rng, 400)
   stamp = key.sign(Stamp { request, time })
   report = key.sign(Report { window, round, locked: Page.of([]), prepared: none })
@@ -223,6 +224,16 @@ fn wild_message(key: SigningKey, edit rng: Rng) -> Message {
   messages[rng.below(messages.size)]
 }
 
+fn Simulation.add_wild_messages(edit self) {
+  var rng = random.stream(@scenario.seed, 3)
+  for _ in 0..600 {
+    parties = [Party.server(rng.between(1, @scenario.charter.servers)), :filer(rng.between(1, 12))]
+    to = parties[rng.below(2)]
+    message = wild_message(server_key(@scenario.liar), @scenario.filings, edit rng)
+    @network.schedule(rng.below(600), :delivery(Envelope { to, message }))
+  }
+}
+
 // With no loss, this is the least grace that covers the skew and a filing's three trips.
 test "a liar that also sends whatever it likes can't cost a filing its first attempt" (
   seed: Int,
@@ -232,15 +243,7 @@ test "a liar that also sends whatever it likes can't cost a filing its first att
   skew = (base.clock_offsets.max() else 0) - (base.clock_offsets.min() else 0)
   grace = skew + 3 * base.max_delay
   var simulation = Simulation(Scenario { ..base, loss: 0, grace, patience: 60_000 })
-  var rng = random.stream(seed, 3)
-  for _ in 0..600 {
-    to = [Party.server(rng.between(1, base.charter.servers)), :filer(rng.between(1, 12))][rng.below(
-      2
-    )]
-    message = wild_message(server_key(base.liar), edit rng)
-    simulation.network.schedule(rng.below(600), :delivery(Envelope { to, message }))
-  }
-
+  simulation.add_wild_messages()
   simulation.play()
   expect simulation.is_finished() and simulation.broken_rules().is_empty()
   expect simulation.owners.all(owner => owner.filer.request.attempt == 1)
@@ -398,8 +401,10 @@ fn close_race(seed: Int, lie: Lie) -> Scenario {
 }
 
 // Each win over a rival, and whether the winner was really sent before them all.
-fn contests(scenario: Scenario) -> List<(Verdict, Bool)> {
-  simulation = run(scenario)
+fn contests(scenario: Scenario, is_liar_wild: Bool = false) -> List<(Verdict, Bool)> {
+  var simulation = Simulation(scenario)
+  if is_liar_wild { simulation.add_wild_messages() }
+  simulation.play()
   expect simulation.is_finished() and simulation.broken_rules().is_empty()
   awards = scenario.awards(Queue.of(simulation.honest_registers()[0].entries()))
   awards.filter_map(award => award.win).map(win => {
@@ -410,6 +415,14 @@ fn contests(scenario: Scenario) -> List<(Verdict, Bool)> {
 
 test "with no loss, a clear winner was really sent before every rival" (seed: Int, lie: Lie) {
   expect not contests(close_race(seed, lie)).has((:clear, false))
+}
+
+test "a liar that sends whatever it likes can't make a later rival's win clear" (
+  seed: Int,
+  lie: Lie,
+) {
+  scenario = close_race(seed, if lie is :honest { :favor } else { lie })
+  expect not contests(scenario, is_liar_wild: true).has((:clear, false))
 }
 
 test "close races have clear wins, and disputable ones by a filing that wasn't sent first" {

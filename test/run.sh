@@ -32,3 +32,25 @@ check_quick 1 --loss 100 --window 1
 check_quick 0 --window 86400000 --span 2592000000 --delay 1
 check_quick 0 0 1000000000000 --window 1000000000000 --grace 1000000000000
 check_quick 0 --lie silent --loss 30 --span 14400000
+check_quick 0 0:a:swap 1:a:swap 2:a:double 1000000000000:a:shop --delay 1 --lie favor \
+  --window 1000000000000 --grace 1000000000000
+
+# Checks that 20,000 filings, three quarters of them by cheats, are numbered once each, and that each
+# subject goes to its first row.
+check_contest() {
+  subjects=$1
+  shift
+  "$PROGRAM" "$@" $(seq 20000 | awk -v subjects="$subjects" '
+    BEGIN { split(":shop :double :swap", cheats) }
+    { print $1 * 7919 % 60000 ":s" $1 % subjects cheats[$1 % 4] }') > out
+  seq 20000 > expected
+  awk '$1 ~ /^[0-9]+$/ { print $1 }' out | cmp - expected
+  awk '$1 ~ /^[0-9]+$/ { print substr($2, 2) }' out | sort -n | cmp - expected
+  awk -v subjects="$subjects" '$1 ~ /^[0-9]+$/ && !seen[substr($2, 2) % subjects]++ {
+    print "s" substr($2, 2) % subjects, $2, $5 ","
+  }' out | LC_ALL=C sort > expected
+  awk '$3 == "at" { sub(":", "", $1); print $1, $2, $4 }' out | cmp - expected
+}
+
+check_contest 1 --lie favor
+check_contest 7001 --loss 20
