@@ -3,7 +3,7 @@
 A simulated network of notary servers. Each filing's priority is fixed by a median of independent
 timestamps before consensus begins, so a dishonest leader can't move it in the queue. The simulator
 skews the clocks, delays and loses messages, and has one server lie. It then prints the register,
-with the evidence for each position.
+with the evidence for each position. Filings can compete for a subject, and their filers can cheat.
 
 ## Running it
 
@@ -51,6 +51,37 @@ output was lost, and 4 if the audit found a broken rule.
 Three kinds of run take minutes: several hundred servers, millions of windows, and thousands of
 windows on a network that loses nearly every message.
 
+## Subjects and cheats
+
+Each TIME may also be `TIME:SUBJECT` or `TIME:SUBJECT:CHEAT`. A subject is 1 to 20 of a–z, 0–9 and
+`-`. Filings with the same subject are rivals, and it goes to the first of them in the register. The
+awards are printed before the audit, or by themselves with `--awards`:
+
+    tmp/main 100:a 105:a:shop 100:b 141:b 300:c --delay 1 --lie favor --awards
+
+    Awards
+      a: F2 at 122, disputable, against F1
+      b: F3 at 124, clear, against F4
+      c: F5 at 324, unopposed
+
+A win is `clear` if every rival's counting entry is its first attempt, and at least `--skew` plus
+`--delay` later than the winner's. Any other win over a rival is `disputable`. Above, F2 was sent
+after F1 and still took `a`, because the clocks differ by more than the 5 ms between them. When no
+message is lost, a clear winner was really sent first. **With lost messages, even a clear winner may
+have been sent later,** since a rival's request may have had to be sent again. A subject that has no
+entry when the run gives up is `not awarded`.
+
+Any number of filers may cheat:
+
+- `shop` waits until it has every server's stamp, or has a quorum and would ask again. It signs the
+  earliest quorum of them.
+- `double` files honestly, and once more as soon as its place is final. Only the earlier place
+  counts, and the other's row has `-` for its number. Equal times make one row.
+- `swap` gets stamps for no subject, and signs a position that puts them to its subject. No honest
+  server accepts that, so it starts again honestly once that window is decided.
+
+With `--lie favor`, the liar stamps cheats a minute early and others a minute late.
+
 ## How it works
 
 Of n servers, f = (n - 1) / 3 may lie, and n - f make a quorum.
@@ -65,31 +96,43 @@ Of n servers, f = (n - 1) / 3 may lie, and n - f make a quorum.
    such quorum includes an honest signer of each receipt (`ballot`, `page`).
 5. The servers vote twice, as in PBFT, and the page goes in the `register`. If the leader cheats or
    stalls, the next one takes over (`agreement`).
+6. Each filing's first entry gets a number, and each subject a winner (`queue`, `award`).
 
 Those names are modules in src/. `clerk` has the rules for what a server may sign about a window,
-`safety` proves what follows for that window, and `guarantees` proves what follows for the
-registers. The simulator is `simulation`, `network`, `liar`, `audit` and `signing`.
+`safety` proves what follows for that window, `guarantees` for the registers, and `contests` for the
+awards. The simulator is `simulation`, `network`, `liar`, `owner` (the cheats), `audit` and
+`signing`.
 
 ## What's proved, and what's tested
 
 **Proved of every honest server's register,** for four or more servers of which fewer than a third
 lie, whatever the liars sign and whatever the clocks and the network do:
 
-- A filing's time lies between two that honest servers gave that attempt, and inside its page's
-  window. The filing's own filer signed it.
+- A filing's time lies between two that honest servers gave that attempt for that subject, and
+  inside its page's window. The filing's own filer signed it. This holds for cheats too.
 - A filing that a quorum acknowledged is on its window's page, at that time, once the register has
   that page. So is one whose filer took its place as final with no receipt.
 - Any two registers that have a page for a window have the same one.
 - The whole register is in order of time, and equal times are in order of filing number.
-- A filing is never entered twice. It can only be at the place that its filer is asking for, or has
-  taken as final.
+- An honest filer's filing is never entered twice. It can only be under its own subject, and at the
+  place that its filer is asking for, or has taken as final.
+
+**Proved of the queue and the awards,** on the same terms, and whatever any filer signs:
+
+- A filing has one number at most, which is for its first entry in the register.
+- A subject goes to the first numbered entry for it, and to no other. Every honest server that has
+  got as far has the same winner, and a subject never changes hands as a register grows.
+- A clear winner was sent before every rival, provided that each honest stamp is later than its
+  filing's sending, and for a first attempt by no more than the skew plus the delay. That the
+  simulator's stamps are like that when no message is lost is only tested.
 
 **Where those proofs stop.** They assume that signatures can't be forged: whatever bears an honest
 party's signature is something that it remembers signing. There's no real cryptography. The compiler
 keeps any other module from building a signature, and lets only the simulator hand out keys. What's
-said of a filer assumes that this filer is honest. None of them says that a register ever grows.
+said of a filer's own place assumes that this filer is honest, though the others may lie. None of
+them says that a register ever grows.
 
-**Proved of each party,** whatever it's sent:
+**Proved of each honest party,** whatever it's sent:
 
 - A server remembers every stamp, acknowledgment, report and vote that it sends, and keeps one clerk
   for each window. A filer remembers every position that it sends. What a server passes on inside a
@@ -115,7 +158,11 @@ It's also proved that the command exits with 0 only if the audit found no broken
   little grace, and a liar that sends random messages.
 - How a filer gathers its stamps and acknowledgments, and when a server closes a window, sends again
   or gives up on a leader.
-- The simulator, which has to give each key to one party and each server its own clock, and may skip
-  only idle heartbeats; the audit; and the printout.
+- That every subject and every rival is listed, and that a win which meets the rule is called clear.
+- That the three cheats and `favor` do as described, and that cheats get in too.
+- The simulator, which has to give each key to one party and each server its own clock, and judge
+  wins by `--skew` plus `--delay`. It may skip only idle heartbeats, and the unanswered repeats of a
+  `swap` whose window is over 1,000 round trips from closing.
+- The audit and the printout.
 
 **Checked at run time:** every run is audited against the messages that were really sent.

@@ -24,7 +24,7 @@ pub fn Owner.new(key: SigningKey, charter: Charter, filing: Filing) -> Owner {
 pub fn Owner.is_done(self) -> Bool { @filer.final_place() is not none }
 
 // One for each time that it has filed.
-pub fn Owner.filers(self) -> List<Filer> {
+fn Owner.filers(self) -> List<Filer> {
   if @first_filer is some(first) { [first, @filer] } else { [@filer] }
 }
 
