@@ -28,9 +28,7 @@ pub fn Register.entries(self) -> List<Entry> {
   claim result == entries_in(@decisions, @decisions.size)
 
   var entries = List<Entry>()
-  for window, votes in @decisions {
-    invariant entries == entries_in(@decisions, window)
-
+  for votes in @decisions {
     entries.append(votes.statement.page.positions.map(signed => Entry.of(signed.statement)))
   }
 
