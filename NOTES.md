@@ -1,28 +1,32 @@
 # Notes
 
 ## Open questions
-- **Which attempt is a `double` filer's row, when both have the same time?** The ticket says only
-  that they make one row. It's whichever the agreed page has. If that's the second attempt, a win
-  over this filer is disputable.
-- **Should a filer be limited in how many stamps it asks for?** Servers remember each stamp that
-  they give. None of the three cheats asks for many, but a filer that lied in other ways could.
+- **Should distance count in what makes a win clear?** The ticket for `--far` doesn't say. With a
+  margin of only skew plus delay, a far rival that was sent first could lose a "clear" win, against
+  rule 10. So the margin over a rival grows by however much farther it is than the winner.
 
 ## Rules that must always hold
 Filers may lie. "My filing" is an honest filer's, and those rules hold whatever the others do.
 
 1. Every filing's time lies between two times that honest servers gave it, in the attempt that got
-   it entered and for the subject that it's entered under. That goes for cheats too.
-2. Once a quorum has acknowledged my filing, it's in its window, at the time they acknowledged.
+   it entered and for the subject that it's entered under. That goes for cheats and far
+   filers too.
+2. Once a quorum has acknowledged my filing, it's in its window, at the time they acknowledged,
+   however far away I am.
 3. No server, not even the leader, can move my filing to a position that I didn't sign.
 4. A closed window never changes, and every honest server has the same page for it.
 5. The register is in order of time, and equal times are in order of filing number.
 6. My filing is never entered twice. One lying server can't keep it out, so long as the grace period
-   covers the clocks' skew and the network's delay, counting the time to send lost messages again.
+   covers the clocks' skew and the network's delay, counting my distance each way and the time to
+   send lost messages again.
 7. No message from a lying server can crash an honest server or a filer, and it can't make one
    keep more and more messages.
 8. No filing gets two numbers in the queue, even if its filer cheats and the liar helps.
 9. A subject goes to one filing at most, the same at every honest server, and never changes hands.
-10. When no message is lost, a clear winner was really sent before every rival.
+10. When no message is lost, a clear winner was really sent before every rival, however far away
+    each of them is.
+11. Distance slows only that filer's own messages, and never those of other filers or between
+    servers.
 
 ## Other rules
 - Random filings are numbered in the order that they're sent.
@@ -38,9 +42,17 @@ Filers may lie. "My filing" is an honest filer's, and those rules hold whatever 
 - A `shop` filer shops at every attempt. Of two stamps with the same time, it prefers the one that
   came first.
 - A `double` filer's second filing starts again if it misses its window, as any other does.
+- When a `double` filer's two times are equal, its one row may be either attempt. If it's the
+  second, a win over that filer is disputable.
+- A filer may ask for any number of stamps, and servers remember each one.
 - `--lie favor` favors a cheat at every attempt, even one that the cheat makes honestly.
 - The skew and delay that make a win clear are `--skew` and `--delay`, however close the clocks
-  happen to be.
+  happen to be. A rival that's farther than the winner adds the difference to that margin, and one
+  that's nearer takes nothing off.
+- A far filer asks again as often as any other, and its messages are no likelier to be lost. The
+  default grace and patience don't allow for distance, so it may be late, or never get in.
+- Of several bad pairs in `--far`, the first is the one that's quoted. A pair with 0 ms is still
+  listed in the `Far` line.
 - A filing that reached too few servers for a receipt may still be on its page. It's then shown with
   "no receipt", as is one whose acknowledgments were lost.
 - Servers look at their clocks once in each round trip, so a window may close that much late. A
