@@ -1,6 +1,7 @@
 // What several modules' tests share. A test holds every key, so it can play any party.
 import ./ballot { Phase, Proposal, Report, Vote }
 import ./charter { Charter }
+import ./distance { Distance, Distances }
 import ./message { Message, Outbox }
 import ./page { Page }
 import ./position { Entry, Position, Request, Stamp, Subject }
@@ -66,3 +67,6 @@ pub fn mail_for(party: Party, edit outbox: Outbox) -> List<Message> {
 pub fn decision_of(window: Int, filings: [Int]) -> Cosigned<Vote> {
   votes_by([2, 3, 4], Vote { phase: :commit, window, round: 1, page: page_with(filings) })
 }
+
+// Each pair is a filing and its filer's distance.
+pub fn far(pairs: [(Int, Distance)]) -> Distances { Distances { by_filing: Map.of_pairs(pairs) } }

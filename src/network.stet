@@ -1,5 +1,6 @@
 // Simulated time, and a network that delays, reorders and loses messages.
 import random { Rng }
+import ./distance { Distance, Distances }
 import ./message { Envelope }
 import ./signing { Party }
 
@@ -15,26 +16,35 @@ type Scheduled { time: Int, serial: Int, event: Event }
 pub type Network {
   max_delay: Delay,
   loss: Percent,
+  distances: Distances,
   rng: Rng,
   pub readonly now: Int = 0,  // the true time, which no party can read
   queue: Heap<Scheduled> = Heap(),
   next_serial: Int = 0,
 }
 
-pub fn Network.new(max_delay: Delay, loss: Percent, rng: Rng) -> Network {
-  Network { max_delay, loss, rng }
+pub fn Network.new(max_delay: Delay, loss: Percent, distances: Distances, rng: Rng) -> Network {
+  Network { max_delay, loss, distances, rng }
 }
 
 pub fn Network.send(edit self, from: Party, take envelope: Envelope) {
   if envelope.to == from {
     @schedule(@now, :delivery(envelope))
   } else if @rng.below(100) >= @loss {
-    @schedule(@now + @rng.between(1, @max_delay), :delivery(envelope))
+    delay = @rng.between(1, @max_delay) + @distance_of(from) + @distance_of(envelope.to)
+    @schedule(@now + delay, :delivery(envelope))
   }
 }
 
-// Heartbeats are just over a round trip apart. This skips to the last one before `idle_until`, but
-// never past another event, which might end the idleness.
+fn Network.distance_of(self, party: Party) -> Distance {
+  match party {
+    :server(_) => 0
+    :filer(filing) => @distances.of_filer(filing)
+  }
+}
+
+// Heartbeats are just over a round trip apart, not counting distance. This skips to the last one
+// before `idle_until`, but never past another event, which might end the idleness.
 pub fn Network.schedule_heartbeat(edit self, take heartbeat: Event, idle_until: Int = 0) {
   @schedule_heartbeat_before(min(idle_until, @queue.peek()?.time else idle_until), heartbeat)
 }

@@ -4,6 +4,7 @@ import random
 import ./audit { Auditor, Rule }
 import ./award { Award }
 import ./charter { Charter }
+import ./distance { Distances }
 import ./filing { Cheat, Filing }
 import ./liar { Liar, Lie }
 import ./message { Envelope, Outbox }
@@ -24,6 +25,7 @@ pub data Scenario {
   grace: Int,
   max_delay: Delay,
   loss: Percent,
+  distances: Distances = Distances {},
   patience: Int,  // how long the run may go on after the last filing is sent
   liar: Int,      // a server's number
   lie: Lie,
@@ -80,7 +82,8 @@ fn Simulation.play(edit self) {
 
 fn Simulation.new(scenario: Scenario) -> Simulation {
   charter = scenario.charter
-  var network = Network(scenario.max_delay, scenario.loss, random.stream(scenario.seed, 1))
+  var network =
+    Network(scenario.max_delay, scenario.loss, scenario.distances, random.stream(scenario.seed, 1))
   var servers = List<Server>(), owners = List<Owner>()
   for number in 1..=charter.servers {
     servers.push(Server(issue_key(:server(number)), charter, scenario.grace))

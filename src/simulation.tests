@@ -1,7 +1,8 @@
 import random { Rng }
 import ./award { Verdict, Win }
 import ./ballot { Phase, Proposal, Report, Vote }
-import ./fixtures { filer_key, four, server_key, votes_by }
+import ./distance { Distance }
+import ./fixtures { far, filer_key, four, server_key, votes_by }
 import ./message { Message }
 import ./page { Page }
 import ./position { Entry, Place, Position, Request, Stamp, Subject }
@@ -447,4 +448,72 @@ test "a double's second filing can come before its first, or at the same time" {
   }
 
   expect orders == Set.of([-1, 0, 1])
+}
+
+test "a far filer's stamps are later by its distance, whether or not it cheats" {
+  filings = [
+    Filing { sent_at: 10, subject: "a", cheat: each(none, :shop, :double) },
+    Filing { sent_at: 20 },
+  ]
+  simulation = run(Scenario { ..steady([]), filings, distances: far([(1, 30)]) })
+  expect simulation.servers[0].pages()[0] == [(21, 2), (41, 1)]
+}
+
+// Each trip takes 40 ms. It's stamped at 90, and its lock comes at 170, after that window has been
+// decided. The decision and a new request take a trip each.
+test "a far filer that misses its window starts again, from as far away" {
+  simulation = run(Scenario { ..steady([50]), distances: far([(1, 39)]) })
+  expect simulation.is_finished() and simulation.broken_rules().is_empty()
+  expect simulation.owners[0].filer.request.attempt == 2
+  expect simulation.servers[0].pages() == [[], [], [(250, 1)]]
+}
+
+test "a far filer asks again as often as any other" {
+  var simulation = Simulation(Scenario { ..steady([10]), distances: far([(1, 1000)]) })
+  var beats = List<Int>()
+  while simulation.network.next_event(deadline: 20) is some(event) {
+    if event is :filer_heartbeat(filing) {
+      beats.push(simulation.network.now)
+      simulation.beat_filer(filing)
+    }
+  }
+
+  expect beats == [10, 13, 16, 19]
+}
+
+// Places about half of the filers up to this far away.
+fn Scenario.scattered(self, furthest: Distance) -> Scenario {
+  var rng = random.stream(@seed, 6), distances = Distances {}
+  for filing in 1..=@filings.size {
+    if rng.below(2) == 0 { distances.by_filing[filing] = rng.between(0, furthest) }
+  }
+
+  Scenario { ..self, distances }
+}
+
+test "far filers on a rough network have fair times and keep their places, if they get in" (
+  seed: Int,
+  lie: Lie,
+) {
+  simulation = run(Scenario { ..contested(seed, lie).scattered(80), patience: 1500 })
+  expect simulation.broken_rules().is_empty()
+  for register in simulation.honest_registers() {
+    pages = register.places()
+    for place in simulation.owners.flat_map(owner => owner.final_places()) {
+      page = pages.get(simulation.scenario.charter.window_of(place.time)) else continue
+      expect page.has(place)
+    }
+  }
+}
+
+test "with no loss, grace for a distance each way gets a far filer a receipt at its first attempt" (
+  seed: Int,
+  lie: Lie,
+) {
+  base = rough(seed, lie).scattered(80)
+  simulation = run(Scenario { ..base, loss: 0, grace: base.skew + 3 * base.max_delay + 2 * 80 })
+  expect simulation.is_finished() and simulation.broken_rules().is_empty()
+  for owner in simulation.owners {
+    expect owner.filer.request.attempt == 1 and owner.filer.stage is :acknowledged(_)
+  }
 }
