@@ -190,13 +190,15 @@ fn Simulation.beat_filer(edit self, filing: Int) {
 }
 
 // A swapped position gets no answer until its window has closed, which may be years away. So only
-// the last of its repeats are played, which is all of them in an ordinary run.
+// the last of its repeats to arrive before then are played, which is all of them in an ordinary
+// run.
 fn Simulation.filer_idle_until(self, filing: Int) -> Int {
   position = @owners[filing - 1].swapped_position() else return @network.now
   charter = @scenario.charter
   end = (charter.window_of(position.time) + 1) * charter.window_length
   first_close = end + @scenario.grace - (@scenario.clock_offsets.max() else 0)
-  first_close - swap_repeats_played * @network.heartbeat_period()
+  first_played_arrival = first_close - swap_repeats_played * @network.heartbeat_period()
+  first_played_arrival - @scenario.distances.of_filer(filing)
 }
 
 fn Simulation.post(edit self, from: Party, take outbox: Outbox) {

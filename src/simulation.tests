@@ -517,3 +517,18 @@ test "with no loss, grace for a distance each way gets a far filer a receipt at 
     expect owner.filer.request.attempt == 1 and owner.filer.stage is :acknowledged(_)
   }
 }
+
+// A whole number of heartbeats away, so one of its repeats arrives just when a near swap's would.
+test "a far swap's repeats are already on their way when its window is decided" {
+  (window_length, distance) = (each(100_000, 1_000_000_000_000), each(30, 9999))
+  simulation = run(Scenario {
+    ..steady([]),
+    charter: Charter { ..four, window_length },
+    filings: [Filing { sent_at: 10, subject: "a", cheat: :swap }],
+    distances: far([(1, distance)]),
+    patience: 3 * window_length,
+  })
+
+  expect simulation.is_finished() and simulation.broken_rules().is_empty()
+  expect simulation.servers[0].pages() == [[], [(window_length + 57 + 2 * distance, 1)]]
+}
