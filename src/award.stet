@@ -1,4 +1,5 @@
 // Who has each subject, and whether the times show that the winner was really sent first.
+import ./distance { Distances }
 import ./filing { Filing }
 import ./position { Entry, Subject }
 import ./queue { Queue }
@@ -12,7 +13,7 @@ pub data Win { winner: Entry, verdict: Verdict, rivals: List<Int> }
 pub data Award { subject: Subject, win: Win? }
 
 // One for each subject, in ASCII order. The margin is the skew plus the delay.
-pub fn awards(queue: Queue, filings: [Filing], margin: Int) -> List<Award> {
+pub fn awards(queue: Queue, filings: [Filing], margin: Int, distances: Distances) -> List<Award> {
   // No subject is listed twice, and each goes to the queue's winner.
   claim every j in 0..result.size {
     every i in 0..j { result[i].subject != result[j].subject }
@@ -25,7 +26,7 @@ pub fn awards(queue: Queue, filings: [Filing], margin: Int) -> List<Award> {
     if award.win is some(win) and win.verdict is :clear {
       every index, filing in filings {
         if filing.subject == award.subject and index + 1 != win.winner.request.filing {
-          is_far_behind(queue, index + 1, win.winner, margin)
+          is_far_behind(queue, index + 1, win.winner, margin, distances)
         }
       }
     }
@@ -34,17 +35,26 @@ pub fn awards(queue: Queue, filings: [Filing], margin: Int) -> List<Award> {
   contenders = contenders_by_subject(filings)
   contenders.keys().sorted().map(subject => {
     win = queue.winners.get(subject)
-      .map(winner => judge(queue, winner, contenders[subject], margin))
+      .map(winner => judge(queue, winner, contenders[subject], margin, distances))
     Award { subject, win }
   })
 }
 
-// The filing counts at its first attempt, and that's at least the margin later than the winner.
-pub spec fn is_far_behind(queue: Queue, filing: Int, winner: Entry, margin: Int) -> Bool {
+// The filing counts at its first attempt, and that's at least the margin later than the winner,
+// both as the times stand and with each filer's distance taken off.
+pub spec fn is_far_behind(
+  queue: Queue,
+  filing: Int,
+  winner: Entry,
+  margin: Int,
+  distances: Distances,
+) -> Bool {
+  winner_if_near = winner.time - distances.of_filer(winner.request.filing)
   any entry in queue.entries {
     entry.request.filing == filing
       and entry.request.attempt == 1
       and entry.time - winner.time >= margin
+      and entry.time - distances.of_filer(filing) - winner_if_near >= margin
   }
 }
 
@@ -63,16 +73,18 @@ fn contenders_by_subject(filings: [Filing]) -> Map<Subject, List<Int>> {
   contenders
 }
 
-fn judge(queue: Queue, winner: Entry, contenders: [Int], margin: Int) -> Win {
+fn judge(queue: Queue, winner: Entry, contenders: [Int], margin: Int, distances: Distances) -> Win {
   claim result.winner == winner
   claim (result.verdict is :disputable) == any filing in contenders {
-    filing != winner.request.filing and not is_far_behind(queue, filing, winner, margin)
+    filing != winner.request.filing and not is_far_behind(queue, filing, winner, margin, distances)
   }
 
   rivals = contenders.filter(filing => filing != winner.request.filing)
   verdict: Verdict = if rivals.is_empty() {
     :unopposed
-  } else if rivals.all(rival => is_clearly_later(queue.entry_of(rival), winner, margin)) {
+  } else if rivals.all(
+    rival => is_clearly_later(queue.entry_of(rival), winner, margin, distances)
+  ) {
     :clear
   } else {
     :disputable
@@ -81,7 +93,10 @@ fn judge(queue: Queue, winner: Entry, contenders: [Int], margin: Int) -> Win {
   Win { winner, verdict, rivals }
 }
 
-// A later attempt's time says nothing about how early the filing was first sent.
-fn is_clearly_later(rival: Entry?, winner: Entry, margin: Int) -> Bool {
-  rival is some(entry) and entry.request.attempt == 1 and entry.time >= winner.time + margin
+// A later attempt's time says nothing about how early the filing was first sent. A rival that's
+// farther than the winner is stamped that much later, even if they were sent together.
+fn is_clearly_later(rival: Entry?, winner: Entry, margin: Int, distances: Distances) -> Bool {
+  entry = rival else return false
+  farther_by = distances.of_filer(entry.request.filing) - distances.of_filer(winner.request.filing)
+  entry.request.attempt == 1 and entry.time >= winner.time + margin + max(farther_by, 0)
 }

@@ -1,9 +1,14 @@
-import ./fixtures { entry_at }
+import ./fixtures { entry_at, far }
 
 // Three filings are for one subject, and the second wins it at 100. The margin is 41.
-fn win_over(later: [Entry]) -> Win? {
+fn win_over(later: [Entry], distances: Distances = Distances {}) -> Win? {
   filings = List.filled(3, Filing { sent_at: 0, subject: "a" })
-  awards(Queue.of([entry_at(100, 2, "a")] + later), filings, margin: 41)[0].win
+  awards(
+    Queue.of([entry_at(100, 2, "a")] + later),
+    filings,
+    margin: 41,
+    distances: distances,
+  )[0].win
 }
 
 test "a win is clear only if every rival is a whole margin later" {
@@ -11,6 +16,14 @@ test "a win is clear only if every rival is a whole margin later" {
   (near, far) = each((1, 3), (3, 1))
   expect win_over([entry_at(time, near, "a"), entry_at(900, far, "a")])
     == Win { winner: entry_at(100, 2, "a"), verdict, rivals: [1, 3] }
+}
+
+test "each rival adds to its own margin however much farther it is than the winner" {
+  (winner_distance, rival_distance, clear_from) =
+    each((0, 60, 201), (20, 60, 181), (60, 60, 141), (60, 0, 141), (0, 10_000, 10_141))
+  distances = far([(1, rival_distance), (2, winner_distance), (3, 10_000)])
+  (time, verdict) = each((clear_from - 1, Verdict.disputable), (clear_from, Verdict.clear))
+  expect win_over([entry_at(time, 1, "a"), entry_at(20_000, 3, "a")], distances)?.verdict == verdict
 }
 
 test "a rival that isn't entered, or counts at a later attempt, makes a win disputable" {
@@ -25,7 +38,7 @@ test "a rival that isn't entered, or counts at a later attempt, makes a win disp
 test "every subject is listed once, in ASCII order, whether or not it's awarded" {
   subjects: List<Subject?> = ["b", "a1", none, "9", "a", "10", "a-", "-", "b"]
   filings = subjects.map(subject => Filing { sent_at: 0, subject })
-  listed = awards(Queue.of([entry_at(5, 4, "9")]), filings, margin: 41)
+  listed = awards(Queue.of([entry_at(5, 4, "9")]), filings, margin: 41, distances: Distances {})
   expect listed.map(award => award.subject) == ["-", "10", "9", "a", "a-", "a1", "b"]
   expect listed.filter_map(award => award.win)
     == [Win { winner: entry_at(5, 4, "9"), verdict: :unopposed, rivals: [] }]

@@ -3,6 +3,7 @@
 // These follow from the theorems in `guarantees`, and assume nothing of any filer's honesty.
 import ./award { awards }
 import ./ballot { Vote }
+import ./distance { Distances }
 import ./filing { Filing }
 import ./guarantees { Notary, registered_times_are_fair, registers_agree }
 import ./position { Entry, Stamp, Subject }
@@ -57,14 +58,15 @@ pub proof fn award_is_final(earlier: Register, later: Register, subject: Subject
 }
 
 // When and how the filings were sent, on a network that loses nothing.
-pub spec data Timing { filings: List<Filing>, skew: Int, delay: Int }
+pub spec data Timing { filings: List<Filing>, skew: Int, delay: Int, distances: Distances }
 
-// What's assumed of an honest server's stamp. A request takes some time to arrive, and a first
-// attempt's takes no more than the delay. The clock is from 0 to the skew ahead.
+// What's assumed of an honest server's stamp. A request takes longer than its filer's distance to
+// arrive, and a first attempt's by no more than the delay. The clock is from 0 to the skew ahead.
 pub spec fn Timing.allows(self, stamp: Stamp) -> Bool {
+  distance = @distances.of_filer(stamp.request.filing)
   @filings.get(stamp.request.filing - 1) is some(filing)
-    and stamp.time > filing.sent_at
-    and if stamp.request.attempt == 1 { stamp.time <= filing.sent_at + @delay + @skew }
+    and stamp.time > filing.sent_at + distance
+    and if stamp.request.attempt == 1 { stamp.time <= filing.sent_at + distance + @delay + @skew }
 }
 
 pub spec fn Timing.holds_at(self, notary: Notary, server: Party) -> Bool {
@@ -78,7 +80,7 @@ pub spec fn Timing.holds_at(self, notary: Notary, server: Party) -> Bool {
 }
 
 // When no message is lost, a clear winner was really sent before every other filing for its
-// subject.
+// subject, however far away each filer is.
 pub proof fn clear_winner_was_sent_first(
   notary: Notary,
   server: Party,
@@ -91,7 +93,7 @@ pub proof fn clear_winner_was_sent_first(
 
   spec register = notary.servers[server].register
 
-  claim every award in awards(Queue.of(register.entries()), filings, margin) {
+  claim every award in awards(Queue.of(register.entries()), filings, margin, timing.distances) {
     if award.win is some(win) and win.verdict is :clear {
       every index, rival in filings {
         if rival.subject == award.subject and index + 1 != win.winner.request.filing {

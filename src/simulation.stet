@@ -46,7 +46,7 @@ pub fn Scenario.cheats(self) -> Map<Int, Cheat> {
 }
 
 pub fn Scenario.awards(self, queue: Queue) -> List<Award> {
-  award.awards(queue, @filings, margin: @skew + @max_delay)
+  award.awards(queue, @filings, margin: @skew + @max_delay, distances: @distances)
 }
 
 pub type Simulation {

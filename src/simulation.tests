@@ -337,7 +337,10 @@ fn model_win(scenario: Scenario, register: [Entry], subject: Subject) -> Win? {
     rivals.push(index + 1)
     counting = register.first_where(entry => entry.request.filing == index + 1)
     lead = counting.map(entry => entry.time - winner.time) else 0
-    if counting?.request.attempt != 1 or lead < scenario.skew + scenario.max_delay {
+    head_start =
+      scenario.distances.of_filer(index + 1) - scenario.distances.of_filer(winner.request.filing)
+    if counting?.request.attempt != 1
+        or min(lead, lead - head_start) < scenario.skew + scenario.max_delay {
       verdict = :disputable
     }
   }
@@ -531,4 +534,48 @@ test "a far swap's repeats are already on their way when its window is decided" 
 
   expect simulation.is_finished() and simulation.broken_rules().is_empty()
   expect simulation.servers[0].pages() == [[], [(window_length + 57 + 2 * distance, 1)]]
+}
+
+// A close race in which distance can hide as much as the clocks can, with just enough grace for it.
+fn far_race(seed: Int, lie: Lie) -> Scenario {
+  base = close_race(seed, lie)
+  Scenario { ..base.scattered(15), grace: base.grace + 2 * 15 }
+}
+
+test "with no loss, a clear winner was really sent before every rival, however far" (
+  seed: Int,
+  lie: Lie,
+) {
+  expect not contests(far_race(seed, lie), is_liar_wild: lie is not :honest).has((:clear, false))
+}
+
+test "far races have clear wins, and disputable ones by a filing that wasn't sent first" {
+  outcomes = List.filled_by(40, seed => contests(far_race(seed, :favor))).flat_map(each => each)
+  expect Set.of(outcomes) == Set.of([(:clear, true), (:disputable, true), (:disputable, false)])
+}
+
+test "awards among far filers follow the model" (seed: Int, lie: Lie) {
+  scenario = far_race(seed, lie)
+  entries = run(scenario).honest_registers()[0].entries()
+  for Award { subject, win } in scenario.awards(Queue.of(entries)) {
+    expect win == model_win(scenario, entries, subject)
+  }
+}
+
+// This is what `clear_winner_was_sent_first` assumes of the simulator.
+test "with no loss, a first attempt's honest stamps trail its distance by at most skew and delay" (
+  seed: Int,
+  lie: Lie,
+) {
+  scenario = far_race(seed, lie)
+  simulation = run(scenario)
+  for decision in simulation.honest_registers()[0].decisions {
+    for stamp in decision.statement.page.positions.flat_map(signed => signed.statement.stamps) {
+      if not simulation.is_honest(stamp.signer) { continue }
+      Stamp { request, time } = stamp.statement
+      sent_at = scenario.filings[request.filing - 1].sent_at
+      lag = time - sent_at - scenario.distances.of_filer(request.filing)
+      expect lag > 0 and (request.attempt > 1 or lag <= scenario.skew + scenario.max_delay)
+    }
+  }
 }
