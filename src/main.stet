@@ -3,6 +3,7 @@ import io
 import random
 import ./audit { Rule }
 import ./charter { Charter, ServerCount }
+import ./distance { BadPair, Distances }
 import ./filing { Filing, Milliseconds, Mistake }
 import ./liar { Lie }
 import ./network { Percent }
@@ -28,15 +29,17 @@ data Options {
   grace: Milliseconds?,      // how long after its end a window closes (default: skew + 3 * delay)
   skew: Milliseconds = 40,   // the most that two clocks differ by
   delay: Period = 30,        // the longest that a message takes
-  loss: Percent = 0,         // the percentage of messages that are lost
-  patience: Milliseconds?,   // how long to wait after the last filing (default: about 20 tries)
-  seed: Int = 1,             // the same seed gives the same run
-  awards: Bool = false,      // print only who gets each subject
+  // filing F's messages take MS longer each way (0 to 10000), as in 5:40,2:150
+  far: List<Text> = [],
+  loss: Percent = 0,        // the percentage of messages that are lost
+  patience: Milliseconds?,  // how long to wait after the last filing (default: about 20 tries)
+  seed: Int = 1,            // the same seed gives the same run
+  awards: Bool = false,     // print only who gets each subject
 }
   where 1 <= liar <= servers, "--liar has to be a server's number, from 1 to --servers",
     times.is_empty() or filings is none, "give either times or --filings, and not both"
 
-Options is cli.Cli { times as "TIME", lie as "--lie" }
+Options is cli.Cli { times as "TIME", lie as "--lie", far as "--far F:MS" }
 
 fn Options.scenario(self) -> Scenario {
   var rng = random.new(@seed)
@@ -59,6 +62,7 @@ fn Options.scenario(self) -> Scenario {
     grace,
     max_delay: @delay,
     loss: @loss,
+    distances: Distances.parse(@far, filings.size),
     patience: @patience else (20 * slow_attempt),
     liar: @liar,
     lie: @lie,
@@ -85,7 +89,12 @@ fn main() -> u8 {
 
   options = cli.read<Options>("fair-filing") catch e { return cli.report(e) }
   scenario = options.scenario() catch e {
-    return io.report(2, "fair-filing: {e.message()} (see --help)")
+    message: LogLine = match e {
+      BadFiling(bad) => bad.message()
+      BadPair(bad) => "{bad.pair}: {bad.mistake.text}"
+    }
+
+    return io.report(2, "fair-filing: {message} (see --help)")
   }
 
   run = simulation.run(scenario)

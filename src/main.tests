@@ -1,5 +1,6 @@
 // These tests run the real main on a simulated machine.
 import server/scenarios { CommandResult, run_command }
+import ./fixtures { far }
 
 fn with_tool(scene: fn()) { scenarios.run(main, autostart: false, scene) }
 
@@ -266,6 +267,122 @@ test "a run that gives up awards only the subjects that were entered" with scena
     outcome = run_command("100:a 900:a 900:b --delay 1 --lie honest --patience 0 --awards")
     expect outcome.exit_code == 1 and outcome.stderr.contains("gave up")
     expect outcome.stdout == "Awards\n  a: F1 at 124, disputable, against F2\n  b: not awarded\n"
+  })
+}
+
+test "a far filer loses its place to a nearer one that was sent later" with scenarios {
+  command = "100 120 --far 1:50 --delay 1 --lie honest"
+  expected = """
+    Servers  4, of which 3 make a quorum
+    Clocks   S1 +28, S2 +21, S3 +23, S4 +16 ms
+    Windows  500 ms long, closed 43 ms after they end
+    Network  up to 1 ms of delay, 0% loss, seed 1
+    Far      F1 +50 ms
+    Liar     none
+
+    Window 0, 0 to 499 ms: agreed by S1 S3 S4 in round 1, led by S1
+      #  filing  sent  attempt  time  stamps [median]         acknowledged by
+      1  F2       120        1   144  S2=142 [S3=144] S1=149  S1 S2 S3
+      2  F1       100        1   174  S2=172 [S3=174] S1=179  S1 S2 S3
+
+    Audit
+      yes  Every time lies between times that honest servers gave
+      yes  Every filing is where its filer asked
+      yes  Every filing that a quorum acknowledged is in its window
+      yes  Every honest server has the same page for each closed window
+      yes  The register goes by time, and then by filing number
+      yes  No filing is entered twice
+      yes  Every filing was settled before the run ended
+
+    """
+  with_tool(() => {
+    expect run_command(command) == CommandResult { stdout: expected }
+  })
+}
+
+test "far filers are listed by filing number, and a cheat can be one" with scenarios {
+  command = "100 130 110:a:shop --far 3:22,1:30,2:0 --delay 1 --lie honest"
+  expected = """
+    Servers  4, of which 3 make a quorum
+    Clocks   S1 +28, S2 +21, S3 +23, S4 +16 ms
+    Windows  500 ms long, closed 43 ms after they end
+    Network  up to 1 ms of delay, 0% loss, seed 1
+    Far      F1 +30, F2 +0, F3 +22 ms
+    Liar     none
+    Cheats   F3 shop
+
+    Window 0, 0 to 499 ms: agreed by S1 S3 S4 in round 1, led by S1
+      #  filing  sent  attempt  time  stamps [median]         acknowledged by
+      1  F1       100        1   154  S2=152 [S3=154] S1=159  S1 S2 S3
+      2  F2       130        1   154  S2=152 [S3=154] S1=159  S1 S2 S3
+      3  F3       110        1   154  S4=149 [S2=154] S3=156  S1 S2 S3
+
+    Awards
+      a: F3 at 154, unopposed
+
+    Audit
+      yes  Every time lies between times that honest servers gave
+      yes  Every filing is where its filer asked
+      yes  Every filing that a quorum acknowledged is in its window
+      yes  Every honest server has the same page for each closed window
+      yes  The register goes by time, and then by filing number
+      yes  No filing is entered twice
+      yes  Every subject goes to its first filing
+      yes  Every filing was settled before the run ended
+
+    """
+  with_tool(() => {
+    expect run_command(command) == CommandResult { stdout: expected }
+  })
+}
+
+test "a far filer that misses its window starts again" with scenarios {
+  with_tool(() => {
+    expect run_command("400:a --far 1:60 --delay 1 --lie honest --awards")
+      == CommandResult { stdout: "Awards\n  a: F1 at 728, unopposed\n" }
+  })
+}
+
+test "a filer that's too far for the grace never gets in" with scenarios {
+  command = "100:a 100:b --far 1:400 --delay 1 --lie honest --awards"
+  with_tool(() => {
+    outcome = run_command(command)
+    expect outcome.exit_code == 1 and outcome.stderr.contains("gave up")
+    expect outcome.stdout == "Awards\n  a: not awarded\n  b: F2 at 124, unopposed\n"
+    expect run_command("{command} --grace 1000")
+      == CommandResult { stdout: "Awards\n  a: F1 at 524, unopposed\n  b: F2 at 124, unopposed\n" }
+  })
+}
+
+test "a win that's owed to a rival's distance is disputable" with scenarios {
+  command = "100:a 120:a 100:b 141:b --far 1:100,4:100 --delay 1 --lie honest --awards"
+  expected = "Awards\n  a: F2 at 144, disputable, against F1\n  b: F3 at 124, clear, against F4\n"
+  with_tool(() => {
+    expect run_command(command) == CommandResult { stdout: expected }
+  })
+}
+
+test "--far can name a random filing, and changes nothing else in the scenario" {
+  options = Options { times: [], filings: none, grace: none, patience: none }
+  expect Options { ..options, far: ["10:10000"] }.scenario()
+    == Scenario { ..options.scenario(), distances: far([(10, 10_000)]) }
+}
+
+test "a bad pair in --far is refused, and quoted" with scenarios {
+  with_tool(() => {
+    for (command, pair) in [
+      ("--filings 2 --far 1:5,3:10", "3:10"),
+      ("100 120 --far 2:5,1:7,2:9", "2:9"),
+      ("100 120 --far 2:5 --far 2:9", "2:9"),
+      ("100 --far 1:10001", "1:10001"),
+      ("100 --far -1:5", "-1:5"),
+      ("100 --far 1:5,", ""),
+      ("--far 11:5", "11:5"),
+    ] {
+      outcome = run_command(command)
+      expect outcome.exit_code == 2 and outcome.stdout == ""
+      expect outcome.stderr.starts_with("fair-filing: \"{pair}\": --far")
+    }
   })
 }
 

@@ -38,11 +38,14 @@ fn setup(run: Simulation) -> Text {
     "S{scenario.liar} {scenario.lie.text} ({lies} changed or withheld)"
   }
 
+  distances = scenario.distances.by_filing
+  far = distances.keys().sorted().map(filing => "{name(:filer(filing))} +{distances[filing]}")
   cheats = scenario.cheats().map((filing, cheat) => "{name(:filer(filing))} {cheat.name}")
   "Servers  {charter.servers}, of which {charter.quorum()} make a quorum\n"
     + "Clocks   {clocks.join(", ")} ms\n"
     + "Windows  {charter.window_length} ms long, closed {scenario.grace} ms after they end\n"
     + "Network  up to {scenario.max_delay} ms of delay, {scenario.loss}% loss, seed {scenario.seed}\n"
+    + (if far.is_empty() { "" } else { "Far      {far.join(", ")} ms\n" })
     + "Liar     {liar}\n"
     + if cheats.is_empty() { "" } else { "Cheats   {cheats.join(", ")}\n" }
 }
