@@ -7,7 +7,7 @@ check_run() {
   count=$1
   shift
   "$PROGRAM" --filings "$count" "$@" > out
-  awk '$2 ~ /^F[0-9]+$/ { print $5, substr($2, 2) }' out > places
+  awk '$1 != "Far" && $2 ~ /^F[0-9]+$/ { print $5, substr($2, 2) }' out > places
   sort -c -k1,1n -k2,2n places
   seq "$count" > expected
   cut -d' ' -f2 places | sort -n | cmp - expected
@@ -17,6 +17,8 @@ check_run 20000 --span 600000 --loss 20
 check_run 20000 --span 400
 check_run 200 --servers 31 --liar 2 --loss 10
 check_run 500 --window 100 --grace 0 --loss 40
+check_run 10000 --span 600000 --loss 10 --grace 1000 \
+  --far "$(seq 10000 | awk '{ print $1 ":" $1 % 300 }' | paste -sd, -)"
 
 # Checks that a long run takes only seconds, and exits with the given code.
 check_quick() {
@@ -33,6 +35,9 @@ check_quick 0 --window 86400000 --span 2592000000 --delay 1
 check_quick 0 0 1000000000000 --window 1000000000000 --grace 1000000000000
 check_quick 0 --lie silent --loss 30 --span 14400000
 check_quick 0 0:a:swap 1:a:swap 2:a:double 1000000000000:a:shop --delay 1 --lie favor \
+  --window 1000000000000 --grace 1000000000000
+check_quick 1 --far 1:10000 --delay 1
+check_quick 0 0:a:swap 1:a:double 2:a:shop --far 1:10000,2:10000,3:10000 --delay 1 \
   --window 1000000000000 --grace 1000000000000
 
 # Checks that 20,000 filings, three quarters of them by cheats, are numbered once each, and that each
