@@ -28,6 +28,18 @@ pub fn Network.new(max_delay: Delay, loss: Percent, distances: Distances, rng: R
 }
 
 pub fn Network.send(edit self, from: Party, take envelope: Envelope) {
+  // A message between a filer and a server is slowed by that filer's distance, and no other's.
+  claim before Network.schedule(_, time, _) {
+    if (from, (old envelope).to) is (:filer(filing), :server(_)) | (:server(_), :filer(filing)) {
+      1 <= time - old @now - (old @distances).of_filer(filing) <= old @max_delay
+    }
+  }
+
+  // No distance slows a message between servers.
+  claim before Network.schedule(_, time, _) {
+    if from is :server(_) and (old envelope).to is :server(_) { time <= old @now + old @max_delay }
+  }
+
   if envelope.to == from {
     @schedule(@now, :delivery(envelope))
   } else if @rng.below(100) >= @loss {
