@@ -3,7 +3,8 @@
 A simulated network of notary servers. Each filing's priority is fixed by a median of independent
 timestamps before consensus begins, so a dishonest leader can't move it in the queue. The simulator
 skews the clocks, delays and loses messages, and has one server lie. It then prints the register,
-with the evidence for each position. Filings can compete for a subject, and their filers can cheat.
+with the evidence for each position. Filings can compete for a subject, and their filers can cheat
+or be far away.
 
 ## Running it
 
@@ -48,8 +49,9 @@ Some more to try:
 It exits with 0 if all is well, 1 if it gave up waiting for a filing, 2 for a wrong option, 3 if
 output was lost, and 4 if the audit found a broken rule.
 
-Three kinds of run take minutes: several hundred servers, millions of windows, and thousands of
-windows on a network that loses nearly every message.
+Four kinds of run take minutes: several hundred servers, millions of windows, thousands of windows
+on a network that loses nearly every message, and thousands of filers that are many seconds away.
+The last can take gigabytes too, since each of their repeats is on its way for that long.
 
 ## Subjects and cheats
 
@@ -65,11 +67,11 @@ awards are printed before the audit, or by themselves with `--awards`:
       c: F5 at 324, unopposed
 
 A win is `clear` if every rival's counting entry is its first attempt, and at least `--skew` plus
-`--delay` later than the winner's. Any other win over a rival is `disputable`. Above, F2 was sent
-after F1 and still took `a`, because the clocks differ by more than the 5 ms between them. When no
-message is lost, a clear winner was really sent first. **With lost messages, even a clear winner may
-have been sent later,** since a rival's request may have had to be sent again. A subject that has no
-entry when the run gives up is `not awarded`.
+`--delay` later than the winner's, plus however much farther away that rival is. Any other win over
+a rival is `disputable`. Above, F2 was sent after F1 and still took `a`, because the clocks differ
+by more than the 5 ms between them. When no message is lost, a clear winner was really sent first.
+**With lost messages, even a clear winner may have been sent later,** since a rival's request may
+have had to be sent again. A subject that has no entry when the run gives up is `not awarded`.
 
 Any number of filers may cheat:
 
@@ -81,6 +83,23 @@ Any number of filers may cheat:
   server accepts that, so it starts again honestly once that window is decided.
 
 With `--lie favor`, the liar stamps cheats a minute early and others a minute late.
+
+## Far filers
+
+`--far F:MS` makes every message to or from the filer of filing F take MS milliseconds longer, from
+0 to 10000. Join several pairs with commas, as in `--far 5:40,2:150`. They're listed in a `Far` line
+after `Network`. Distance costs a filing that much of its priority:
+
+    tmp/main 100:a 120:a --far 1:100 --delay 1 --lie honest --awards
+
+    Awards
+      a: F2 at 144, disputable, against F1
+
+F1 was sent first, and is entered at 224. Its distance explains that gap, so the win isn't clear.
+
+The default grace and patience don't allow for distance. A far filer may miss its window and start
+again, and one that's too far may never get in. With no loss, adding twice its distance to the
+default grace keeps it from being late.
 
 ## How it works
 
@@ -100,8 +119,8 @@ Of n servers, f = (n - 1) / 3 may lie, and n - f make a quorum.
 
 Those names are modules in src/. `clerk` has the rules for what a server may sign about a window,
 `safety` proves what follows for that window, `guarantees` for the registers, and `contests` for the
-awards. The simulator is `simulation`, `network`, `liar`, `owner` (the cheats), `audit` and
-`signing`.
+awards. The simulator is `simulation`, `network`, `distance`, `liar`, `owner` (the cheats), `audit`
+and `signing`.
 
 ## What's proved, and what's tested
 
@@ -109,7 +128,8 @@ awards. The simulator is `simulation`, `network`, `liar`, `owner` (the cheats), 
 lie, whatever the liars sign and whatever the clocks and the network do:
 
 - A filing's time lies between two that honest servers gave that attempt for that subject, and
-  inside its page's window. The filing's own filer signed it. This holds for cheats too.
+  inside its page's window. The filing's own filer signed it. This holds for cheats and far filers
+  too.
 - A filing that a quorum acknowledged is on its window's page, at that time, once the register has
   that page. So is one whose filer took its place as final with no receipt.
 - Any two registers that have a page for a window have the same one.
@@ -123,8 +143,8 @@ lie, whatever the liars sign and whatever the clocks and the network do:
 - A subject goes to the first numbered entry for it, and to no other. Every honest server that has
   got as far has the same winner, and a subject never changes hands as a register grows.
 - A clear winner was sent before every rival, provided that each honest stamp is later than its
-  filing's sending, and for a first attempt by no more than the skew plus the delay. That the
-  simulator's stamps are like that when no message is lost is only tested.
+  filing's sending plus its filer's distance, and for a first attempt by no more than the skew plus
+  the delay. That the simulator's stamps are like that when no message is lost is only tested.
 
 **Where those proofs stop.** They assume that signatures can't be forged: whatever bears an honest
 party's signature is something that it remembers signing. There's no real cryptography. The compiler
@@ -150,6 +170,10 @@ them says that a register ever grows.
   reached. For each window it keeps at most one lock for a place, one report from a server, and two
   votes from a server for each round up to the next. The size of a single message has no limit.
 
+**Proved of the simulated network,** for each message that it doesn't lose: one between a filer and
+a server is set to arrive after that filer's distance plus 1 ms to the delay, and one between
+servers within the delay.
+
 It's also proved that the command exits with 0 only if the audit found no broken rule.
 
 **Only tested:**
@@ -160,9 +184,11 @@ It's also proved that the command exits with 0 only if the audit found no broken
   or gives up on a leader.
 - That every subject and every rival is listed, and that a win which meets the rule is called clear.
 - That the three cheats and `favor` do as described, and that cheats get in too.
-- The simulator, which has to give each key to one party and each server its own clock, and judge
-  wins by `--skew` plus `--delay`. It may skip only idle heartbeats, and the unanswered repeats of a
-  `swap` whose window is over 1,000 round trips from closing.
+- That `--far` is read correctly, and that a far filer asks as often as any other, loses no more
+  messages, and gets in when the grace allows.
+- The rest of the simulator, which has to give each key to one party and each server its own clock,
+  and judge wins by `--skew`, `--delay` and `--far`. It may skip only idle heartbeats, and the
+  unanswered repeats of a `swap` that would arrive over 1,000 round trips before its window closes.
 - The audit and the printout.
 
 **Checked at run time:** every run is audited against the messages that were really sent.
