@@ -142,9 +142,10 @@ lie, whatever the liars sign and whatever the clocks and the network do:
 - A filing has one number at most, which is for its first entry in the register.
 - A subject goes to the first numbered entry for it, and to no other. Every honest server that has
   got as far has the same winner, and a subject never changes hands as a register grows.
-- A clear winner was sent before every rival, provided that each honest stamp is later than its
-  filing's sending plus its filer's distance, and for a first attempt by no more than the skew plus
-  the delay. That the simulator's stamps are like that when no message is lost is only tested.
+- A clear winner was sent before every rival, provided that honest servers' stamps are on time. A
+  stamp is on time if it's later than when the filing was sent plus its filer's distance. For a
+  first attempt, it may be later by at most the skew plus the delay. That stamps are on time when no
+  message is lost is only tested.
 
 **Where those proofs stop.** They assume that signatures can't be forged: whatever bears an honest
 party's signature is something that it remembers signing. There's no real cryptography. The compiler
@@ -152,7 +153,8 @@ keeps any other module from building a signature, and lets only the simulator ha
 said of a filer's own place assumes that this filer is honest, though the others may lie. None of
 them says that a register ever grows.
 
-**Proved of each honest party,** whatever it's sent:
+**Proved of each honest server and filer,** whatever it's sent. A clerk is the part of a server that
+signs for one window.
 
 - A server remembers every stamp, acknowledgment, report and vote that it sends, and keeps one clerk
   for each window. A filer remembers every position that it sends. What a server passes on inside a
@@ -166,15 +168,20 @@ them says that a register ever grows.
   starts again once it's shown that. A place that it takes as final never changes.
 - Handling a message never crashes a server, or a filer whose count of attempts fits in 64 bits.
   That a server also survives its heartbeats afterward is only tested.
-- No message makes a server keep a window that its clock, its register or a quorum's stamps haven't
-  reached. For each window it keeps at most one lock for a place, one report from a server, and two
-  votes from a server for each round up to the next. The size of a single message has no limit.
+- No message makes a server start on a window unless its clock, its register or a quorum's stamps
+  have reached that window.
+- For each window, a server keeps at most one lock for each place. From each server it keeps at most
+  one report, and two votes a round, up to one round ahead of its own. That a liar can't push it
+  into later rounds is only tested. Nothing limits the size of a message, or how many stamps and
+  places a filer can make it keep.
 
-**Proved of the simulated network,** for each message that it doesn't lose: one between a filer and
-a server is set to arrive after that filer's distance plus 1 ms to the delay, and one between
-servers within the delay.
+**Proved of the simulated network:** the travel time that it picks for a message between a filer and
+a server is from 1 ms to `--delay`, plus that filer's distance. Between servers it's at most
+`--delay`. That the message then arrives at that time, unless it's lost, is only tested.
 
-It's also proved that the command exits with 0 only if the audit found no broken rule.
+**Proved of the command:** a run exits with 0 only if the audit found no broken rule. That leaves
+out the audit's last line, "Every filing was settled before the run ended". That a run which gave up
+exits with 1 is only tested.
 
 **Only tested:**
 
@@ -184,8 +191,10 @@ It's also proved that the command exits with 0 only if the audit found no broken
   or gives up on a leader.
 - That every subject and every rival is listed, and that a win which meets the rule is called clear.
 - That the three cheats and `favor` do as described, and that cheats get in too.
-- That `--far` is read correctly, and that a far filer asks as often as any other, loses no more
-  messages, and gets in when the grace allows.
+- That each filer gets the distance that `--far` gave it, and any other gets 0. The proofs about
+  clear wins and the network take that on trust.
+- That a far filer asks as often as any other, loses no more messages, and gets in when the grace
+  allows.
 - The rest of the simulator, which has to give each key to one party and each server its own clock,
   and judge wins by `--skew`, `--delay` and `--far`. It may skip only idle heartbeats, and the
   unanswered repeats of a `swap` that would arrive over 1,000 round trips before its window closes.
