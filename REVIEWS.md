@@ -54,3 +54,55 @@ honest filer.
 
 The unlimited size of a message and number of stamps weren't tried, since no lie or cheat of the
 command uses them.
+
+## 2027-01-09, at 6541071
+
+No wrong register or award. Two small bugs, the first of which adds to bug 1 above. The code hasn't
+changed since that review, so its findings still stand. This one didn't check what's called proved.
+
+### Tried
+- 12,000 random commands with up to 22 servers, up to 85% loss, windows from 1 ms, and times and
+  options scaled up as far as 10^12. None panicked. With no loss and the default grace, none gave
+  up, no honest filer was late or had no receipt, and no window needed a third round.
+- Each of those, but for two that were slow, was compared with four other runs, and all agreed:
+  - The program as it was before `--far` (efa1b9f) printed the same.
+  - A distance of 0 for every filer added only the `Far` line.
+  - `--awards` gave the same awards and exit code.
+  - If it finished, less `--patience` gave the start of the same register, and no other winner.
+- 3,000 runs with 45% to 75% loss, a filer up to 3 s away and 30 s of spare grace. All finished,
+  with every honest filer in at its first attempt.
+- 3,000 pairs of runs at `--delay 1`, with and without one far filer. Other filers' rows differed in
+  only six. In the four that I read, a `swap` started again a few ms apart under a lying leader.
+- Repeated options, arguments that aren't text, a full or closed output, and about 50 runs that
+  combine large options.
+
+### Bugs
+1. **More runs take minutes, or gigabytes, where README.md doesn't warn of it.** None of these loses
+   a message. The times are with up to four runs at once, on four cores.
+   - `tmp/main --filings 10000 --far $(seq -s, -f %g:400 10000)` took 151 s to give up. README.md
+     warns only of filers "many seconds away", and these are 400 ms away. With `--grace 930` they
+     all get in, in 2 s.
+   - `tmp/main 86400000 --servers 31`, which is one filing sent after a day, took 165 s and 2.7 GB.
+     That's 172,801 windows, and README.md warns only of millions.
+   - `tmp/main --skew 86400000 --window 86400000 --delay 1 --servers 31` took 134 s for ten filings
+     and one window. With `--delay 30` it takes 8 s.
+   - `tmp/main $(seq -f %g:a:swap 10000) --window 60000 --servers 10` took 48 s for two windows.
+     Without `:swap` it takes 0.6 s.
+   - `tmp/main 2592000000`, which is one filing sent after 30 days, took 3.9 GB. README.md says that
+     millions of windows take minutes, but warns of gigabytes only for far filers.
+2. **Lost help exits with 101.** `tmp/main --help > /dev/full` should exit with 3, which README.md
+   gives for lost output, as `tmp/main > /dev/full` does. It does say that it couldn't write.
+
+### For the owner to decide
+- **The same seed with and without `--far` isn't a fair comparison,** though that's the obvious way
+  to see what distance costs. One filer's distance changes which random delays the others get.
+  `100:a 110:a 50 --lie honest --seed 9` gives `a: F2 at 116`. Add `--far 3:100`, for a filing that
+  has no subject, and it's `a: F1 at 130`. The winner changed for 290 seeds of 1,000. On average
+  nobody else is slowed (F1 won 818 without it and 820 with it), so I don't count it against rule
+  11. Neither README.md nor NOTES.md mentions it.
+- **A space for a comma in `--far` adds a filing, without warning.** In
+  `100:a 120:a --far 1:5 2:50 --awards`, `2:50` is a filing at 2 ms for the subject `50`, and F2
+  isn't far. It prints `50: F3 at 50, unopposed`, and exits with 0. Both readings follow the tickets.
+- **`--span` is ignored when times are given,** as in `100 --span 5`, though `--filings` is refused.
+- **A count too large for memory exits with 102,** which README.md doesn't list. Both
+  `--filings 4294967295` and `--servers 9223372036854775807` stop at once, and say why.
