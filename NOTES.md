@@ -1,9 +1,7 @@
 # Notes
 
 ## Open questions
-- **Should distance count in what makes a win clear?** The ticket for `--far` doesn't say. With a
-  margin of only skew plus delay, a far rival that was sent first could lose a "clear" win, against
-  rule 10. So the margin over a rival grows by however much farther it is than the winner.
+None.
 
 ## Rules that must always hold
 Filers may lie. "My filing" is an honest filer's, and those rules hold whatever the others do.
