@@ -154,6 +154,29 @@ test "--awards prints only who gets each subject" with scenarios {
   })
 }
 
+// F1 was sent first, but some of its requests are lost.
+test "a later filing that wins on a lossy network is presumed, and not clear" with scenarios {
+  with_tool(() => {
+    expect run_command("100:a 110:a --loss 20 --seed 59 --awards")
+      == CommandResult { stdout: "Awards\n  a: F2 at 136, presumed, against F1\n" }
+  })
+}
+
+test "any loss makes a clear win presumed, and changes no other verdict" with scenarios {
+  command = "100:a 300:a 100:b 110:b 200:c --loss 1 --delay 1 --lie honest"
+  expected = """
+    Awards
+      a: F1 at 124, presumed, against F2
+      b: F3 at 124, disputable, against F4
+      c: F5 at 224, unopposed
+
+    """
+  with_tool(() => {
+    expect run_command("{command} --awards") == CommandResult { stdout: expected }
+    expect run_command(command).stdout.contains("\n\n{expected}\nAudit\n")
+  })
+}
+
 test "a later rival that shops can win with the liar's favor, but only disputably" with scenarios {
   command = "100:lot7 105:lot7:shop --delay 1 --lie favor"
   expected = """
