@@ -1,15 +1,13 @@
 // What rivals for a subject can rely on. Nothing here runs.
 //
 // These follow from the theorems in `guarantees`, and assume nothing of any filer's honesty.
-import ./award { awards }
 import ./ballot { Vote }
-import ./distance { Distances }
-import ./filing { Filing }
 import ./guarantees { Notary, registered_times_are_fair, registers_agree }
 import ./position { Entry, Stamp, Subject }
 import ./queue { Queue, queue_only_grows }
 import ./register { Register, entries_in }
 import ./signing { Cosigned, Party }
+import ./simulation { Scenario }
 
 // A subject that one honest server has awarded has the same winner at every other that has got as
 // far.
@@ -57,65 +55,57 @@ pub proof fn award_is_final(earlier: Register, later: Register, subject: Subject
   )
 }
 
-// When and how the filings were sent, on a network that loses nothing.
-pub spec data Timing { filings: List<Filing>, skew: Int, delay: Int, distances: Distances }
-
 // What's assumed of an honest server's stamp. A request takes longer than its filer's distance to
-// arrive, and a first attempt's by no more than the delay. The clock is from 0 to the skew ahead.
-pub spec fn Timing.allows(self, stamp: Stamp) -> Bool {
-  distance = @distances.of_filer(stamp.request.filing)
-  @filings.get(stamp.request.filing - 1) is some(filing)
+// arrive. If no message can be lost, a first attempt's does so by no more than the delay. The clock
+// is from 0 to the skew ahead.
+pub spec fn is_on_time(stamp: Stamp, scenario: Scenario) -> Bool {
+  distance = scenario.distances.of_filer(stamp.request.filing)
+  scenario.filings.get(stamp.request.filing - 1) is some(filing)
     and stamp.time > filing.sent_at + distance
-    and if stamp.request.attempt == 1 { stamp.time <= filing.sent_at + distance + @delay + @skew }
+    and if scenario.loss == 0 and stamp.request.attempt == 1 {
+      stamp.time <= filing.sent_at + distance + scenario.max_delay + scenario.skew
+    }
 }
 
-pub spec fn Timing.holds_at(self, notary: Notary, server: Party) -> Bool {
+pub spec fn honest_stamps_are_on_time(notary: Notary, server: Party, scenario: Scenario) -> Bool {
   notary.servers.get(server) is some(honest) and every votes in honest.register.decisions {
     every position in votes.statement.page.positions {
       every stamp in position.statement.stamps {
-        notary.liars.has(stamp.signer) or @allows(stamp.statement)
+        notary.liars.has(stamp.signer) or is_on_time(stamp.statement, scenario)
       }
     }
   }
 }
 
-// When no message is lost, a clear winner was really sent before every other filing for its
-// subject, however far away each filer is.
-pub proof fn clear_winner_was_sent_first(
-  notary: Notary,
-  server: Party,
-  timing: Timing,
-  filings: [Filing],
-  margin: Int,
-) {
-  require notary.is_possible(), timing.holds_at(notary, server)
-  require filings == timing.filings, margin == timing.skew + timing.delay
+// In any scenario, a clear winner was really sent before every other filing for its subject.
+pub proof fn clear_winner_was_sent_first(notary: Notary, server: Party, scenario: Scenario) {
+  require notary.is_possible(), honest_stamps_are_on_time(notary, server, scenario)
 
   spec register = notary.servers[server].register
 
-  claim every award in awards(Queue.of(register.entries()), filings, margin, timing.distances) {
+  claim every award in scenario.awards(Queue.of(register.entries())) {
     if award.win is some(win) and win.verdict is :clear {
-      every index, rival in filings {
+      every index, rival in scenario.filings {
         if rival.subject == award.subject and index + 1 != win.winner.request.filing {
-          filings.get(win.winner.request.filing - 1) is some(winner)
+          scenario.filings.get(win.winner.request.filing - 1) is some(winner)
             and winner.sent_at < rival.sent_at
         }
       }
     }
   }
 
-  entries_are_timely(notary, server, timing, register.decisions.size)
+  entries_are_timely(notary, server, scenario, register.decisions.size)
 }
 
 // Each entry has a time that an honest server could have given.
-proof fn entries_are_timely(notary: Notary, server: Party, timing: Timing, windows: Int) {
-  require notary.is_possible(), timing.holds_at(notary, server)
+proof fn entries_are_timely(notary: Notary, server: Party, scenario: Scenario, windows: Int) {
+  require notary.is_possible(), honest_stamps_are_on_time(notary, server, scenario)
   claim every entry in entries_in(notary.servers[server].register.decisions, windows) {
-    timing.allows(Stamp { request: entry.request, time: entry.time })
+    is_on_time(Stamp { request: entry.request, time: entry.time }, scenario)
   }
 
   if windows > 0 {
-    entries_are_timely(notary, server, timing, windows - 1)
+    entries_are_timely(notary, server, scenario, windows - 1)
     registered_times_are_fair(notary, server, windows - 1)
   }
 }

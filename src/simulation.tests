@@ -554,6 +554,16 @@ test "far races have clear wins, and disputable ones by a filing that wasn't sen
   expect Set.of(outcomes) == Set.of([(:clear, true), (:disputable, true), (:disputable, false)])
 }
 
+// A far race that loses up to 40% of its messages, with the grace to send them again.
+fn lossy_race(seed: Int, lie: Lie) -> Scenario {
+  base = far_race(seed, lie)
+  Scenario { ..base, loss: random.stream(seed, 7).between(0, 40), grace: base.grace + 100 }
+}
+
+test "whatever is lost, a clear winner was really sent before every rival" (seed: Int, lie: Lie) {
+  expect not contests(lossy_race(seed, lie)).has((:clear, false))
+}
+
 test "awards among far filers follow the model" (seed: Int, lie: Lie) {
   scenario = far_race(seed, lie)
   entries = run(scenario).honest_registers()[0].entries()
@@ -563,11 +573,11 @@ test "awards among far filers follow the model" (seed: Int, lie: Lie) {
 }
 
 // This is what `clear_winner_was_sent_first` assumes of the simulator.
-test "with no loss, a first attempt's honest stamps trail its distance by at most skew and delay" (
+test "honest stamps trail the distance, at first by at most skew and delay if nothing is lost" (
   seed: Int,
   lie: Lie,
 ) {
-  scenario = far_race(seed, lie)
+  scenario = each(far_race(seed, lie), lossy_race(seed, lie))
   simulation = run(scenario)
   for decision in simulation.honest_registers()[0].decisions {
     for stamp in decision.statement.page.positions.flat_map(signed => signed.statement.stamps) {
@@ -575,7 +585,10 @@ test "with no loss, a first attempt's honest stamps trail its distance by at mos
       Stamp { request, time } = stamp.statement
       sent_at = scenario.filings[request.filing - 1].sent_at
       lag = time - sent_at - scenario.distances.of_filer(request.filing)
-      expect lag > 0 and (request.attempt > 1 or lag <= scenario.skew + scenario.max_delay)
+      expect lag > 0
+      if scenario.loss == 0 and request.attempt == 1 {
+        expect lag <= scenario.skew + scenario.max_delay
+      }
     }
   }
 }
