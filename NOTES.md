@@ -21,8 +21,7 @@ Filers may lie. "My filing" is an honest filer's, and those rules hold whatever 
    keep more and more messages.
 8. No filing gets two numbers in the queue, even if its filer cheats and the liar helps.
 9. A subject goes to one filing at most, the same at every honest server, and never changes hands.
-10. When no message is lost, a clear winner was really sent before every rival, however far away
-    each of them is.
+10. A winner that's called clear was really sent before every rival, whatever the options.
 11. Distance slows only that filer's own messages, and never those of other filers or between
     servers.
 

@@ -69,9 +69,11 @@ awards are printed before the audit, or by themselves with `--awards`:
 A win is `clear` if every rival's counting entry is its first attempt, and at least `--skew` plus
 `--delay` later than the winner's, plus however much farther away that rival is. Any other win over
 a rival is `disputable`. Above, F2 was sent after F1 and still took `a`, because the clocks differ
-by more than the 5 ms between them. When no message is lost, a clear winner was really sent first.
-**With lost messages, even a clear winner may have been sent later,** since a rival's request may
-have had to be sent again. A subject that has no entry when the run gives up is `not awarded`.
+by more than the 5 ms between them. A clear winner was really sent first.
+
+With `--loss` above 0, a win that would be clear is `presumed` instead. **A presumed winner may have
+been sent later,** since a rival's request may have been lost and sent again, and the times can't
+show that. A subject that has no entry when the run gives up is `not awarded`.
 
 Any number of filers may cheat:
 
@@ -142,10 +144,10 @@ lie, whatever the liars sign and whatever the clocks and the network do:
 - A filing has one number at most, which is for its first entry in the register.
 - A subject goes to the first numbered entry for it, and to no other. Every honest server that has
   got as far has the same winner, and a subject never changes hands as a register grows.
-- A clear winner was sent before every rival, provided that honest servers' stamps are on time. A
-  stamp is on time if it's later than when the filing was sent plus its filer's distance. For a
-  first attempt, it may be later by at most the skew plus the delay. That stamps are on time when no
-  message is lost is only tested.
+- A clear winner was sent before every rival, whatever the options, provided that honest servers'
+  stamps are on time. A stamp is on time if it's later than when the filing was sent plus its
+  filer's distance. For a first attempt with no loss, it may be later by at most the skew plus the
+  delay. That stamps are on time is only tested.
 
 **Where those proofs stop.** They assume that signatures can't be forged: whatever bears an honest
 party's signature is something that it remembers signing. There's no real cryptography. The compiler
@@ -189,15 +191,16 @@ exits with 1 is only tested.
   little grace, and a liar that sends random messages.
 - How a filer gathers its stamps and acknowledgments, and when a server closes a window, sends again
   or gives up on a leader.
-- That every subject and every rival is listed, and that a win which meets the rule is called clear.
+- That every subject and every rival is listed, and that a win which meets the rule is called clear,
+  or presumed.
 - That the three cheats and `favor` do as described, and that cheats get in too.
 - That each filer gets the distance that `--far` gave it, and any other gets 0. The proofs about
   clear wins and the network take that on trust.
 - That a far filer asks as often as any other, loses no more messages, and gets in when the grace
   allows.
-- The rest of the simulator, which has to give each key to one party and each server its own clock,
-  and judge wins by `--skew`, `--delay` and `--far`. It may skip only idle heartbeats, and the
-  unanswered repeats of a `swap` that would arrive over 1,000 round trips before its window closes.
+- The rest of the simulator, which has to follow the options, and give each key to one party and
+  each server its own clock. It may skip only idle heartbeats, and the unanswered repeats of a
+  `swap` that would arrive over 1,000 round trips before its window closes.
 - The audit and the printout.
 
 **Checked at run time:** every run is audited against the messages that were really sent.

@@ -4,7 +4,9 @@ import ./filing { Filing }
 import ./position { Entry, Subject }
 import ./queue { Queue }
 
-pub type Verdict = unopposed | clear | disputable
+// A win is presumed if it would be clear, but messages may have been lost. The times can't show
+// whether a rival had to ask again.
+pub type Verdict = unopposed | clear | presumed | disputable
 
 // The rivals are filing numbers, whether or not they were entered.
 pub data Win { winner: Entry, verdict: Verdict, rivals: List<Int> }
@@ -13,7 +15,13 @@ pub data Win { winner: Entry, verdict: Verdict, rivals: List<Int> }
 pub data Award { subject: Subject, win: Win? }
 
 // One for each subject, in ASCII order. The margin is the skew plus the delay.
-pub fn awards(queue: Queue, filings: [Filing], margin: Int, distances: Distances) -> List<Award> {
+pub fn awards(
+  queue: Queue,
+  filings: [Filing],
+  margin: Int,
+  distances: Distances,
+  is_lossy: Bool,
+) -> List<Award> {
   // No subject is listed twice, and each goes to the queue's winner.
   claim every j in 0..result.size {
     every i in 0..j { result[i].subject != result[j].subject }
@@ -21,9 +29,16 @@ pub fn awards(queue: Queue, filings: [Filing], margin: Int, distances: Distances
 
   claim every award in result { award.win?.winner == queue.winners.get(award.subject) }
 
-  // A win is clear only if every rival is far enough behind.
+  // No win is clear on a lossy network, or presumed on any other.
   claim every award in result {
-    if award.win is some(win) and win.verdict is :clear {
+    if award.win is some(win) {
+      if is_lossy { win.verdict is not :clear } else { win.verdict is not :presumed }
+    }
+  }
+
+  // A win is clear or presumed only if every rival is far enough behind.
+  claim every award in result {
+    if award.win is some(win) and win.verdict is :clear | :presumed {
       every index, filing in filings {
         if filing.subject == award.subject and index + 1 != win.winner.request.filing {
           is_far_behind(queue, index + 1, win.winner, margin, distances)
@@ -35,7 +50,7 @@ pub fn awards(queue: Queue, filings: [Filing], margin: Int, distances: Distances
   contenders = contenders_by_subject(filings)
   contenders.keys().sorted().map(subject => {
     win = queue.winners.get(subject)
-      .map(winner => judge(queue, winner, contenders[subject], margin, distances))
+      .map(winner => judge(queue, winner, contenders[subject], margin, distances, is_lossy))
     Award { subject, win }
   })
 }
@@ -73,8 +88,16 @@ fn contenders_by_subject(filings: [Filing]) -> Map<Subject, List<Int>> {
   contenders
 }
 
-fn judge(queue: Queue, winner: Entry, contenders: [Int], margin: Int, distances: Distances) -> Win {
+fn judge(
+  queue: Queue,
+  winner: Entry,
+  contenders: [Int],
+  margin: Int,
+  distances: Distances,
+  is_lossy: Bool,
+) -> Win {
   claim result.winner == winner
+  claim if is_lossy { result.verdict is not :clear } else { result.verdict is not :presumed }
   claim (result.verdict is :disputable) == any filing in contenders {
     filing != winner.request.filing and not is_far_behind(queue, filing, winner, margin, distances)
   }
@@ -85,7 +108,7 @@ fn judge(queue: Queue, winner: Entry, contenders: [Int], margin: Int, distances:
   } else if rivals.all(
     rival => is_clearly_later(queue.entry_of(rival), winner, margin, distances)
   ) {
-    :clear
+    if is_lossy { :presumed } else { :clear }
   } else {
     :disputable
   }

@@ -1,13 +1,14 @@
 import ./fixtures { entry_at, far }
 
 // Three filings are for one subject, and the second wins it at 100. The margin is 41.
-fn win_over(later: [Entry], distances: Distances = Distances {}) -> Win? {
+fn win_over(later: [Entry], distances: Distances = Distances {}, is_lossy: Bool = false) -> Win? {
   filings = List.filled(3, Filing { sent_at: 0, subject: "a" })
   awards(
     Queue.of([entry_at(100, 2, "a")] + later),
     filings,
     margin: 41,
     distances: distances,
+    is_lossy: is_lossy,
   )[0].win
 }
 
@@ -16,6 +17,12 @@ test "a win is clear only if every rival is a whole margin later" {
   (near, far) = each((1, 3), (3, 1))
   expect win_over([entry_at(time, near, "a"), entry_at(900, far, "a")])
     == Win { winner: entry_at(100, 2, "a"), verdict, rivals: [1, 3] }
+}
+
+test "on a lossy network, the same margin makes a win presumed" {
+  (time, verdict) = each((140, Verdict.disputable), (141, Verdict.presumed))
+  later = [entry_at(time, 1, "a"), entry_at(900, 3, "a")]
+  expect win_over(later, is_lossy: true)?.verdict == verdict
 }
 
 test "each rival adds to its own margin however much farther it is than the winner" {
@@ -38,7 +45,13 @@ test "a rival that isn't entered, or counts at a later attempt, makes a win disp
 test "every subject is listed once, in ASCII order, whether or not it's awarded" {
   subjects: List<Subject?> = ["b", "a1", none, "9", "a", "10", "a-", "-", "b"]
   filings = subjects.map(subject => Filing { sent_at: 0, subject })
-  listed = awards(Queue.of([entry_at(5, 4, "9")]), filings, margin: 41, distances: Distances {})
+  listed = awards(
+    Queue.of([entry_at(5, 4, "9")]),
+    filings,
+    margin: 41,
+    distances: Distances {},
+    is_lossy: false,
+  )
   expect listed.map(award => award.subject) == ["-", "10", "9", "a", "a-", "a1", "b"]
   expect listed.filter_map(award => award.win)
     == [Win { winner: entry_at(5, 4, "9"), verdict: :unopposed, rivals: [] }]

@@ -46,7 +46,13 @@ pub fn Scenario.cheats(self) -> Map<Int, Cheat> {
 }
 
 pub fn Scenario.awards(self, queue: Queue) -> List<Award> {
-  award.awards(queue, @filings, margin: @skew + @max_delay, distances: @distances)
+  award.awards(
+    queue,
+    @filings,
+    margin: @skew + @max_delay,
+    distances: @distances,
+    is_lossy: @loss > 0,
+  )
 }
 
 pub type Simulation {

@@ -345,6 +345,7 @@ fn model_win(scenario: Scenario, register: [Entry], subject: Subject) -> Win? {
     }
   }
 
+  if verdict is :clear and scenario.loss > 0 { verdict = :presumed }
   Win { winner, verdict: if rivals.is_empty() { :unopposed } else { verdict }, rivals }
 }
 
@@ -564,8 +565,13 @@ test "whatever is lost, a clear winner was really sent before every rival" (seed
   expect not contests(lossy_race(seed, lie)).has((:clear, false))
 }
 
+test "lossy races have presumed wins by a filing that wasn't sent first" {
+  outcomes = List.filled_by(40, seed => contests(lossy_race(seed, :favor))).flat_map(each => each)
+  expect outcomes.has((:presumed, true)) and outcomes.has((:presumed, false))
+}
+
 test "awards among far filers follow the model" (seed: Int, lie: Lie) {
-  scenario = far_race(seed, lie)
+  scenario = each(far_race(seed, lie), lossy_race(seed, lie))
   entries = run(scenario).honest_registers()[0].entries()
   for Award { subject, win } in scenario.awards(Queue.of(entries)) {
     expect win == model_win(scenario, entries, subject)
