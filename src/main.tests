@@ -409,6 +409,24 @@ test "a bad pair in --far is refused, and quoted" with scenarios {
   })
 }
 
+fn refusal_of_stray(pair: Str) -> CommandResult {
+  CommandResult {
+    exit_code: 2,
+    stderr: "fair-filing: \"{pair}\": --far's pairs are joined by commas, as in 5:40,2:150 (see --help)\n",
+  }
+}
+
+test "a space for a comma in --far is refused, but such an argument elsewhere is a filing"
+    with scenarios {
+  with_tool(() => {
+    expect run_command("100:a 120:a --far 1:5 2:50 --awards") == refusal_of_stray("2:50")
+    expect run_command("100:a 2:50 --far 1:5 120:a --delay 1 --lie honest --awards")
+      == CommandResult {
+        stdout: "Awards\n  50: F2 at 26, unopposed\n  a: F1 at 129, disputable, against F3\n",
+      }
+  })
+}
+
 test "a bad option is refused, by name" with scenarios {
   with_tool(() => {
     for bad in [
