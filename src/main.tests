@@ -427,6 +427,49 @@ test "a space for a comma in --far is refused, but such an argument elsewhere is
   })
 }
 
+// Each of these is also a good filing.
+fn pair_like(left: u16, right: u32) -> Text { "{left}:{right}" }
+
+test "a pair straight after any --far's pairs is refused, whatever else is given" (
+  left: u16,
+  right: u32,
+) with scenarios {
+  pair = pair_like(left, right)
+  with_tool(() => {
+    for before in ["", "100:a 120:a", "--filings 3", "100 120 --far 2:5"] {
+      for pairs in ["--far 1:5", "--far=1:5", "--far 1:5,3:0", "--far 1:5,"] {
+        for after in ["", "7:7", "--awards"] {
+          expect run_command("{before} {pairs} {pair} {after}".trim()) == refusal_of_stray(pair)
+        }
+      }
+    }
+  })
+}
+
+test "any other argument is read as it would be in front of --far" (left: u16, right: u32)
+    with scenarios {
+  pair = pair_like(left, right)
+  options = "--window 100000 --delay 1 --lie honest"
+  with_tool(() => {
+    for (between, filings) in [
+      ("--seed 1", pair),
+      ("--", pair),
+      ("", "7 {pair}"),
+      ("", "{left}"),
+      ("", "{pair}a"),
+      ("", "{pair}:shop"),
+      ("", "+{pair}"),
+      ("", "{left}:-{right}"),
+    ] {
+      expected = run_command("{options} {filings} --far 1:5")
+      expect expected.exit_code == 0
+      for pairs in ["--far 1:5", "--far=1:5"] {
+        expect run_command("{options} {pairs} {between} {filings}") == expected
+      }
+    }
+  })
+}
+
 test "a bad option is refused, by name" with scenarios {
   with_tool(() => {
     for bad in [
