@@ -50,6 +50,7 @@ Filers may lie. "My filing" is an honest filer's, and those rules hold whatever 
   default grace and patience don't allow for distance, so it may be late, or never get in.
 - `--far` may be given more than once, and then all of its pairs count. Of several bad pairs, the
   first is the one that's quoted. A pair with 0 ms is still listed in the `Far` line.
+- A pair that follows `--far`'s after a space is reported ahead of any other mistake in the command.
 - A filing that reached too few servers for a receipt may still be on its page. It's then shown with
   "no receipt", as is one whose acknowledgments were lost.
 - Servers look at their clocks once in each round trip, so a window may close that much late. A

@@ -89,8 +89,11 @@ With `--lie favor`, the liar stamps cheats a minute early and others a minute la
 ## Far filers
 
 `--far F:MS` makes every message to or from the filer of filing F take MS milliseconds longer, from
-0 to 10000. Join several pairs with commas, as in `--far 5:40,2:150`. They're listed in a `Far` line
-after `Network`. Distance costs a filing that much of its priority:
+0 to 10000. Join several pairs with commas, as in `--far 5:40,2:150`. An argument of digits, a colon
+and digits straight after the pairs, as in `--far 1:5 2:50`, is taken for a missing comma, and exits
+with 2. Anywhere else it's a filing. The pairs are listed in a `Far` line after `Network`.
+
+Distance costs a filing that much of its priority:
 
     tmp/main 100:a 120:a --far 1:100 --delay 1 --lie honest --awards
 

@@ -41,6 +41,38 @@ data Options {
 
 Options is cli.Cli { times as "TIME", lie as "--lie", far as "--far F:MS" }
 
+// A stray pair is reported ahead of any other mistake, since it may be the cause, as when it counts
+// as a time beside --filings.
+fn read_options() -> Options {
+  options = cli.read<Options>("fair-filing") catch e {
+    refuse_stray_pair()
+    fail e
+  }
+
+  refuse_stray_pair()
+  options
+}
+
+// With a space for its comma, a pair of --far would be read as a filing.
+fn refuse_stray_pair() {
+  arguments = Env.args()
+  for at, argument in arguments {
+    if argument == "--" { return }
+    if argument != "--far" and not argument.starts_with("--far=") { continue }
+    next = arguments.get(if argument == "--far" { at + 2 } else { at + 1 }) else return
+    if next.cut(':') is (left, some(right)) and is_digits(left) and is_digits(right) {
+      fail cli.invalid(
+        "fair-filing",
+        "{next}: --far's pairs are joined by commas, as in 5:40,2:150",
+      )
+    }
+  }
+}
+
+fn is_digits(text: Str) -> Bool {
+  not text.is_empty() and text.bytes.all(byte => byte.is_digit())
+}
+
 fn Options.scenario(self) -> Scenario {
   var rng = random.new(@seed)
   clock_offsets = List.filled_by(@servers, _ => rng.between(0, @skew))
@@ -87,7 +119,7 @@ fn main() -> u8 {
     last Simulation.broken_rules returned broken and broken.is_empty()
   }
 
-  options = cli.read<Options>("fair-filing") catch e { return cli.report(e) }
+  options = read_options() catch e { return cli.report(e) }
   scenario = options.scenario() catch e {
     message: LogLine = match e {
       BadFiling(bad) => bad.message()
