@@ -366,6 +366,16 @@ test "a far filer that misses its window starts again" with scenarios {
   })
 }
 
+test "a far shop is in time with the default grace plus twice its distance" with scenarios {
+  options = "--far 1:100 --skew 0 --delay 5 --grace 215 --lie silent --awards"
+  with_tool(() => {
+    for first in ["1396:a", "1396:a:shop"] {
+      expect run_command("{first} 1600:a {options}")
+        == CommandResult { stdout: "Awards\n  a: F1 at 1497, clear, against F2\n" }
+    }
+  })
+}
+
 test "a filer that's too far for the grace never gets in" with scenarios {
   command = "100:a 100:b --far 1:400 --delay 1 --lie honest --awards"
   with_tool(() => {
