@@ -522,6 +522,71 @@ test "with no loss, grace for a distance each way gets a far filer a receipt at 
   }
 }
 
+// Honest filers and shops, all at one distance, with no loss and the default grace plus twice that
+// distance. Nothing is to spare: the windows are so short that every filing is near the end of one,
+// and the clocks are at the two ends of the skew.
+fn just_enough_grace(seed: Int, lie: Lie) -> Scenario {
+  base = rough(seed, lie)
+  var rng = random.stream(seed, 8)
+  (skew, max_delay, distance) = (rng.below(3), rng.between(1, 5), rng.below(25))
+  Scenario {
+    ..base,
+    charter: Charter { ..base.charter, window_length: rng.between(1, 4) },
+    filings: List.filled_by(12, i => Filing {
+      sent_at: rng.below(20),
+      subject: "a",
+      cheat: if i % 3 == 0 { none } else { :shop },
+    }),
+    clock_offsets: base.clock_offsets.map(_ => skew * rng.below(2)),
+    skew,
+    grace: skew + 3 * max_delay + 2 * distance,
+    max_delay,
+    loss: 0,
+    distances: far(List.filled_by(12, i => (i + 1, Distance(distance)))),
+  }
+}
+
+test "with no loss and just enough grace, no honest filer or shop misses its window" (
+  seed: Int,
+  lie: Lie,
+) {
+  simulation = run(just_enough_grace(seed, lie))
+  expect simulation.is_finished() and simulation.broken_rules().is_empty()
+  for owner in simulation.owners {
+    expect owner.filer.request.attempt == 1 and owner.filer.stage is :acknowledged(_)
+  }
+}
+
+// A server that's asked again gives the same time.
+fn Simulation.stamp_again(edit self, server: Int, request: Request) -> Int {
+  var outbox = Outbox {}
+  asking = Message.request(filer_key(request.filing).sign(request))
+  @servers[server - 1].on_message(asking, @clock(server), edit outbox)
+  :stamp(stamp) = outbox.envelopes[0].message else panic("it sent no stamp")
+  stamp.statement.time
+}
+
+// The grace is too little for many first attempts.
+test "with no loss, a far shop passes over no honest server's earlier stamp, at any attempt" (
+  seed: Int,
+  lie: Lie,
+) {
+  base = rough(seed, lie).scattered(40)
+  filings = base.filings.map(filing => Filing { ..filing, subject: "a", cheat: :shop })
+  var simulation = run(Scenario { ..base, filings, loss: 0, patience: 1500 })
+  for decision in simulation.honest_registers()[0].decisions {
+    for signed in decision.statement.page.positions {
+      Position { request, stamps, .. } = signed.statement
+      if base.distances.of_filer(request.filing) == 0 { continue }
+      for server in 1..=base.charter.servers {
+        if not simulation.is_honest(:server(server)) { continue }
+        expect stamps.any(stamp => stamp.signer == :server(server))
+          or simulation.stamp_again(server, request) >= stamps[stamps.size - 1].statement.time
+      }
+    }
+  }
+}
+
 // A whole number of heartbeats away, so one of its repeats arrives just when a near swap's would.
 test "a far swap's repeats are already on their way when its window is decided" {
   (window_length, distance) = (each(100_000, 1_000_000_000_000), each(30, 9999))
