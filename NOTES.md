@@ -24,6 +24,8 @@ Filers may lie. "My filing" is an honest filer's, and those rules hold whatever 
 10. A winner that's called clear was really sent before every rival, whatever the options.
 11. Distance slows only that filer's own messages, and never those of other filers or between
     servers.
+12. With no loss, and the default grace plus twice its distance, no honest filer or `shop` misses
+    its window.
 
 ## Other rules
 - Random filings are numbered in the order that they're sent.
@@ -38,6 +40,9 @@ Filers may lie. "My filing" is an honest filer's, and those rules hold whatever 
 - A message has no largest size.
 - A `shop` filer shops at every attempt. Of two stamps with the same time, it prefers the one that
   came first.
+- A far `shop` that lacks a server's stamp doesn't sign until 2 × (delay + distance) + 1 ms after
+  the attempt began, and goes on asking until then. If it has no quorum by that time, it carries on
+  as a near one does.
 - A `double` filer's second filing starts again if it misses its window, as any other does.
 - When a `double` filer's two times are equal, its one row may be either attempt. If it's the
   second, a win over that filer is disputable.

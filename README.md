@@ -78,7 +78,8 @@ show that. A subject that has no entry when the run gives up is `not awarded`.
 Any number of filers may cheat:
 
 - `shop` waits until it has every server's stamp, or has a quorum and would ask again. It signs the
-  earliest quorum of them.
+  earliest quorum of them. A far one first waits out its whole round trip, so with no loss it has
+  every honest server's stamp to choose from.
 - `double` files honestly, and once more as soon as its place is final. Only the earlier place
   counts, and the other's row has `-` for its number. Equal times make one row.
 - `swap` gets stamps for no subject, and signs a position that puts them to its subject. No honest
@@ -104,7 +105,7 @@ F1 was sent first, and is entered at 224. Its distance explains that gap, so the
 
 The default grace and patience don't allow for distance. A far filer may miss its window and start
 again, and one that's too far may never get in. With no loss, adding twice its distance to the
-default grace keeps it from being late.
+default grace keeps an honest filer or a `shop` from being late.
 
 ## How it works
 
@@ -199,8 +200,9 @@ exits with 1 is only tested.
 - That the three cheats and `favor` do as described, and that cheats get in too.
 - That each filer gets the distance that `--far` gave it, and any other gets 0. The proofs about
   clear wins and the network take that on trust.
-- That a far filer asks as often as any other, loses no more messages, and gets in when the grace
-  allows.
+- That a far filer asks as often as any other, and loses no more messages. With no loss, that the
+  grace above keeps an honest filer or a `shop` from being late, and that a far `shop` has every
+  honest server's stamp.
 - The rest of the simulator, which has to follow the options, and give each key to one party and
   each server its own clock. It may skip only idle heartbeats, and the unanswered repeats of a
   `swap` that would arrive over 1,000 round trips before its window closes.

@@ -8,7 +8,11 @@ pub type Delay = Int where it >= 1
 pub type Percent = Int where 0 <= it <= 100
 
 // All the servers' heartbeats come together.
-pub type Event = delivery(Envelope) | server_heartbeat | filer_heartbeat(filing: Int)
+pub type Event =
+  | delivery(Envelope)
+  | server_heartbeat
+  | filer_heartbeat(filing: Int)
+  | stamps_due(filing: Int, attempt: Int)
 
 // The serial number settles ties, so that a seed always gives the same run.
 type Scheduled { time: Int, serial: Int, event: Event }

@@ -13,12 +13,19 @@ pub type Owner {
   pub readonly filer: Filer,
   first_filer: Filer? = none,        // a `double` keeps it once its place is final
   offers: List<Signed<Stamp>> = [],  // the stamps that a `shop` is keeping from its filer
+  pub readonly is_far_shop: Bool,
+  last_attempt_due: Int = 0,  // the latest attempt whose stamps a far `shop` has waited out
 }
 
-pub fn Owner.new(key: SigningKey, charter: Charter, filing: Filing) -> Owner {
+pub fn Owner.new(key: SigningKey, charter: Charter, filing: Filing, is_far: Bool = false) -> Owner {
   subject = if filing.cheat == :swap { none } else { filing.subject }
   request = Request { filing: key.owner.number(), attempt: 1, subject }
-  Owner { key, filing, filer: Filer(key, charter, request) }
+  Owner {
+    key,
+    filing,
+    filer: Filer(key, charter, request),
+    is_far_shop: is_far and filing.cheat == :shop,
+  }
 }
 
 pub fn Owner.is_done(self) -> Bool { @filer.final_place() is not none }
@@ -46,11 +53,19 @@ pub fn Owner.receipt_for(self, entry: Entry) -> Cosigned<Place>? {
 
 // Call it to begin, and then once in each round trip.
 pub fn Owner.on_heartbeat(edit self, edit outbox: Outbox) {
-  if @offers.size >= @filer.charter.quorum() {
-    @take_earliest_offers(edit outbox)
-  } else {
-    @ask(edit outbox)
-  }
+  if @is_done_shopping() { @take_earliest_offers(edit outbox) } else { @ask(edit outbox) }
+}
+
+// Heartbeats don't allow for distance, so a far `shop` has to be told when every stamp for an
+// attempt has had time to come.
+pub fn Owner.on_stamps_due(edit self, attempt: Int, edit outbox: Outbox) {
+  @last_attempt_due = attempt
+  if @is_done_shopping() { @take_earliest_offers(edit outbox) }
+}
+
+fn Owner.is_done_shopping(self) -> Bool {
+  @offers.size >= @filer.charter.quorum()
+    and (not @is_far_shop or @last_attempt_due == @filer.request.attempt)
 }
 
 pub fn Owner.on_message(edit self, message: Message, edit outbox: Outbox) {

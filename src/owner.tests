@@ -4,8 +4,8 @@ import ./filing { Cheat }
 const first_request = Request { filing: 7, attempt: 1, subject: "lot7" }
 const second_request = Request { ..first_request, attempt: 2 }
 
-fn cheating(cheat: Cheat) -> Owner {
-  Owner(filer_key(7), four, Filing { sent_at: 0, subject: "lot7", cheat })
+fn cheating(cheat: Cheat, is_far: Bool = false) -> Owner {
+  Owner(filer_key(7), four, Filing { sent_at: 0, subject: "lot7", cheat }, is_far)
 }
 
 fn Owner.replies(edit self, messages: [Message]) -> List<Message> {
@@ -17,6 +17,12 @@ fn Owner.replies(edit self, messages: [Message]) -> List<Message> {
 fn Owner.beat(edit self) -> List<Message> {
   var outbox = Outbox {}
   @on_heartbeat(edit outbox)
+  mail_for(:server(1), edit outbox)
+}
+
+fn Owner.stamps_due(edit self, attempt: Int) -> List<Message> {
+  var outbox = Outbox {}
+  @on_stamps_due(attempt, edit outbox)
   mail_for(:server(1), edit outbox)
 }
 
@@ -56,6 +62,26 @@ test "a shop that has a quorum signs it rather than ask again, and shops again i
   expect owner.replies([:decision(decision_of(0, []))]) == asking(second_request)
   expect owner.replies(stamps(second_request, [(1, 140), (2, 120), (3, 130), (4, 110)]))
     == locking(second_request, [(4, 110), (2, 120), (3, 130)])
+}
+
+test "a far shop that has a quorum goes on asking until that attempt's stamps are due" {
+  var owner = cheating(:shop, is_far: true)
+  times = [(1, 10), (2, 20), (3, 30), (4, 40)]
+  expect owner.replies(stamps(first_request, times)) == locking(first_request, times[..3])
+  expect owner.replies([:decision(decision_of(0, []))]) == asking(second_request)
+  expect owner.replies(stamps(second_request, times[1..])).is_empty()
+  expect owner.stamps_due(1).is_empty()
+  expect owner.beat() == asking(second_request)
+  expect owner.stamps_due(2) == locking(second_request, times[1..])
+}
+
+test "a far shop that has no quorum when its stamps are due then shops as a near one does" {
+  var owner = cheating(:shop, is_far: true)
+  times = [(1, 40), (2, 20), (3, 30)]
+  _ = owner.replies(stamps(first_request, times[..2]))
+  expect owner.stamps_due(1).is_empty()
+  expect owner.replies(stamps(first_request, times)).is_empty()
+  expect owner.beat() == locking(first_request, times)
 }
 
 test "a swap puts stamps for no subject to its own, and is honest once that window is decided" {

@@ -82,6 +82,7 @@ fn Simulation.play(edit self) {
         @network.schedule_heartbeat(event, @servers_idle_until())
       }
       :filer_heartbeat(filing) => @beat_filer(filing)
+      :stamps_due(filing, attempt) => @end_wait_for_stamps(filing, attempt)
     }
   }
 }
@@ -97,7 +98,8 @@ fn Simulation.new(scenario: Scenario) -> Simulation {
 
   network.schedule(0, :server_heartbeat)
   for index, filing in scenario.filings {
-    owners.push(Owner(issue_key(:filer(index + 1)), charter, filing))
+    is_far = scenario.distances.of_filer(index + 1) > 0
+    owners.push(Owner(issue_key(:filer(index + 1)), charter, filing, is_far))
     network.schedule(filing.sent_at, :filer_heartbeat(index + 1))
   }
 
@@ -148,12 +150,15 @@ fn Simulation.deliver(edit self, envelope: Envelope) {
     :filer(filing) => {
       edit owner = @owners[filing - 1]
       if owner.is_done() { return }
+      attempt = owner.filer.request.attempt
       owner.on_message(envelope.message, edit outbox)
       if owner.is_done() {
         @filers_waiting -= 1
         for place in owner.final_places() {
           @windows_needed = max(@windows_needed, @scenario.charter.window_of(place.time) + 1)
         }
+      } else if owner.filer.request.attempt > attempt {
+        @start_wait_for_stamps(filing)
       }
     }
   }
@@ -189,10 +194,25 @@ fn Simulation.servers_idle_until(self) -> Int {
 
 fn Simulation.beat_filer(edit self, filing: Int) {
   if @owners[filing - 1].is_done() { return }
+  if @network.now == @scenario.filings[filing - 1].sent_at { @start_wait_for_stamps(filing) }
   var outbox = Outbox {}
   @owners[filing - 1].on_heartbeat(edit outbox)
   @post(:filer(filing), outbox)
   @network.schedule_heartbeat_before(@filer_idle_until(filing), :filer_heartbeat(filing))
+}
+
+// A far `shop` waits just over its own round trip. Any less could cost it an honest server's stamp,
+// and any more could make it late with the default grace plus twice its distance.
+fn Simulation.start_wait_for_stamps(edit self, filing: Int) {
+  if not @owners[filing - 1].is_far_shop { return }
+  due = @network.now + @network.heartbeat_period() + 2 * @scenario.distances.of_filer(filing)
+  @network.schedule(due, :stamps_due(filing, @owners[filing - 1].filer.request.attempt))
+}
+
+fn Simulation.end_wait_for_stamps(edit self, filing: Int, attempt: Int) {
+  var outbox = Outbox {}
+  @owners[filing - 1].on_stamps_due(attempt, edit outbox)
+  @post(:filer(filing), outbox)
 }
 
 // A swapped position gets no answer until its window has closed, which may be years away. So only

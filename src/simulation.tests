@@ -279,6 +279,7 @@ fn Simulation.play_every_heartbeat(edit self) {
         @network.schedule_heartbeat(event)
       }
       :filer_heartbeat(filing) => @beat_filer(filing)
+      :stamps_due(filing, attempt) => @end_wait_for_stamps(filing, attempt)
     }
   }
 }
