@@ -387,6 +387,35 @@ test "a filer that's too far for the grace never gets in" with scenarios {
   })
 }
 
+test "giving up on a far filer suggests the grace that gets it in" with scenarios {
+  command = "100:a 5000:a --far 1:350 --awards"
+  with_tool(() => {
+    outcome = run_command(command)
+    expect outcome.exit_code == 1
+    expect outcome.stderr == "fair-filing: gave up waiting; F1 is 350 ms away, so try --grace 830\n"
+    expect run_command("{command} --grace 830").stdout.starts_with("Awards\n  a: F1 at ")
+  })
+}
+
+test "of several far filers that didn't get in, the first of the farthest is named" with scenarios {
+  command = "100:a 100:b 100:c 100:d --far 1:10,2:400,3:600,4:600 --delay 1 --lie honest --awards"
+  expected = """
+    Awards
+      a: F1 at 134, unopposed
+      b: not awarded
+      c: not awarded
+      d: not awarded
+
+    """
+  with_tool(() => {
+    expect run_command(command) == CommandResult {
+      exit_code: 1,
+      stdout: expected,
+      stderr: "fair-filing: gave up waiting; F3 is 600 ms away, so try --grace 1243\n",
+    }
+  })
+}
+
 test "a win that's owed to a rival's distance is disputable" with scenarios {
   command = "100:a 120:a 100:b 141:b --far 1:100,4:100 --delay 1 --lie honest --awards"
   expected = "Awards\n  a: F2 at 144, disputable, against F1\n  b: F3 at 124, clear, against F4\n"
