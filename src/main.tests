@@ -416,6 +416,66 @@ test "of several far filers that didn't get in, the first of the farthest is nam
   })
 }
 
+const general_advice =
+  "fair-filing: gave up waiting; try more --patience or --grace, or less --loss\n"
+
+// A slow model of what a run says when it gives up, from the ticket's words.
+fn model_advice(run: Simulation) -> Text {
+  var advice: Text = general_advice, farthest = 0
+  for index, owner in run.owners {
+    is_settled = owner.is_done() and run.honest_registers().all(register => {
+      owner.final_places().all(place => register.entries().any(entry => entry.place() == place))
+    })
+
+    distance = run.scenario.distances.of_filer(index + 1)
+    if is_settled or distance <= farthest { continue }
+    farthest = distance
+    grace = run.scenario.skew + 3 * run.scenario.max_delay + 2 * distance
+    if run.scenario.grace >= grace { continue }
+    advice =
+      "fair-filing: gave up waiting; F{index + 1} is {distance} ms away, so try --grace {grace}\n"
+  }
+
+  advice
+}
+
+// Four filings at a few distances, so that some are equal. Some runs are cut short, and some have
+// just the grace for one of those distances, or 1 ms less.
+fn far_command(seed: Int) -> Text {
+  var rng = random.new(seed)
+  (distances, cheats) = ([0, 10, 30, 90], ["", ":shop", ":double", ":swap"])
+  (skew, delay) = (rng.below(20), rng.between(2, 6))
+  filings = List.filled_by(4, _ => "{rng.below(300)}:a{cheats[rng.below(4)]}")
+  pairs = List.filled_by(4, i => "{i + 1}:{distances[rng.below(4)]}")
+  grace = skew + 3 * delay + 2 * distances[rng.below(4)] - rng.below(2)
+  "{filings.join(" ")} --far {pairs.join(",")} --skew {skew} --delay {delay} --grace {grace}"
+    + " --window 100 --loss {10 * rng.below(2)} --patience {rng.below(800)} --seed {seed}"
+}
+
+test "a run that gives up says what the model does" (seed: Int) with scenarios {
+  command = far_command(seed)
+  run = simulation.run(cli.parse<Options>("fair-filing", command.words().list()).scenario())
+  with_tool(() => {
+    outcome = run_command(command)
+    expect (outcome.exit_code, outcome.stderr)
+      == if run.is_finished() { (0, "") } else { (1, model_advice(run)) }
+  })
+}
+
+// A farther filer that got in by luck may be named next, so it can take a try for each distance.
+test "with no loss, following the advice on grace gets every filing in" (seed: Int) with scenarios {
+  command = "{far_command(seed)} --loss 0 --patience 3000"
+  with_tool(() => {
+    var outcome = run_command(command)
+    for _ in 0..3 {
+      (_, some(advice)) = outcome.stderr.cut_text(", so try ") else break
+      outcome = run_command("{command} {advice.trim()}")
+    }
+
+    expect outcome.exit_code == 0
+  })
+}
+
 test "a win that's owed to a rival's distance is disputable" with scenarios {
   command = "100:a 120:a 100:b 141:b --far 1:100,4:100 --delay 1 --lie honest --awards"
   expected = "Awards\n  a: F2 at 144, disputable, against F1\n  b: F3 at 124, clear, against F4\n"
