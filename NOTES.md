@@ -1,7 +1,10 @@
 # Notes
 
 ## Open questions
-None.
+- **Is a filing unsettled if it has a receipt, but its window is still open?** It's taken to be, as
+  in the audit's last line: a filing is settled once its filer knows its place and every honest
+  register has it. So `100:a --far 1:10 --patience 200` names F1 and suggests more grace, though
+  it's patience that it lacks. With that grace, it gets the message about patience.
 
 ## Rules that must always hold
 Filers may lie. "My filing" is an honest filer's, and those rules hold whatever the others do.

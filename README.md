@@ -105,7 +105,14 @@ F1 was sent first, and is entered at 224. Its distance explains that gap, so the
 
 The default grace and patience don't allow for distance. A far filer may miss its window and start
 again, and one that's too far may never get in. With no loss, adding twice its distance to the
-default grace keeps an honest filer or a `shop` from being late.
+default grace keeps an honest filer or a `shop` from being late. If a run gives up, it names the
+farthest filing that's still unsettled, or of equals the lowest number, and suggests that grace:
+
+    tmp/main 100:a 5000:a --far 1:350
+
+    fair-filing: gave up waiting; F1 is 350 ms away, so try --grace 830
+
+If that filing isn't far, or the run already had that much grace, it gives only general advice.
 
 ## How it works
 
@@ -206,6 +213,6 @@ exits with 1 is only tested.
 - The rest of the simulator, which has to follow the options, and give each key to one party and
   each server its own clock. It may skip only idle heartbeats, and the unanswered repeats of a
   `swap` that would arrive over 1,000 round trips before its window closes.
-- The audit and the printout.
+- The audit, the printout, and the advice of a run that gives up.
 
 **Checked at run time:** every run is audited against the messages that were really sent.

@@ -83,8 +83,7 @@ fn Options.scenario(self) -> Scenario {
     @times.map(argument => read_filing(argument))
   }
 
-  // A request, a stamp and a lock each make one trip, so with no loss nothing misses its window.
-  grace = @grace else (@skew + 3 * @delay)
+  grace = @grace else default_grace(@skew, @delay)
   slow_attempt = @window + grace + @skew + 100 * @delay
   Scenario {
     charter: Charter { servers: @servers, window_length: @window },
@@ -101,6 +100,10 @@ fn Options.scenario(self) -> Scenario {
     seed: @seed,
   }
 }
+
+// A request, a stamp and a lock each make one trip, so with no loss no near filer misses its
+// window.
+fn default_grace(skew: Int, delay: Int) -> Int { skew + 3 * delay }
 
 type BadFiling { argument: Text, mistake: Mistake }
 
@@ -150,11 +153,23 @@ fn conclude(run: Simulation, broken_rules: [Rule], only_awards: Bool) -> u8 {
   }
 
   if not run.is_finished() {
-    return io.report(
-      1,
-      "fair-filing: gave up waiting; try more --patience or --grace, or less --loss",
-    )
+    return io.report(1, "fair-filing: gave up waiting; {advice(run)}")
   }
 
   0
+}
+
+// What to try after a run has given up.
+fn advice(run: Simulation) -> LogLine {
+  scenario = run.scenario
+  farthest =
+    run.unsettled_filings().min_by(filing => (-scenario.distances.of_filer(filing), filing))
+  filing = farthest else panic("a run gave up with every filing settled")
+  distance = scenario.distances.of_filer(filing)
+  grace = default_grace(scenario.skew, scenario.max_delay) + 2 * distance
+  if distance > 0 and scenario.grace < grace {
+    "F{filing} is {distance} ms away, so try --grace {grace}"
+  } else {
+    "try more --patience or --grace, or less --loss"
+  }
 }

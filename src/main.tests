@@ -419,6 +419,24 @@ test "of several far filers that didn't get in, the first of the farthest is nam
 const general_advice =
   "fair-filing: gave up waiting; try more --patience or --grace, or less --loss\n"
 
+test "a far filer is named only while it's unsettled and short of grace" with scenarios {
+  with_tool(() => {
+    for (command, expected) in [
+      ("100 900 --far 1:10 --grace 0", general_advice),
+      ("100 900 --far 2:10 --grace 63", general_advice),
+      (
+        "100 900 --far 2:10 --grace 62",
+        "fair-filing: gave up waiting; F2 is 10 ms away, so try --grace 63\n",
+      ),
+      // F1 has its receipt, but its window is still open.
+      ("100 200 --far 1:10", "fair-filing: gave up waiting; F1 is 10 ms away, so try --grace 63\n"),
+    ] {
+      outcome = run_command("{command} --delay 1 --lie honest --patience 0")
+      expect outcome.exit_code == 1 and outcome.stderr == expected
+    }
+  })
+}
+
 // A slow model of what a run says when it gives up, from the ticket's words.
 fn model_advice(run: Simulation) -> Text {
   var advice: Text = general_advice, farthest = 0

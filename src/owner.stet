@@ -39,6 +39,11 @@ pub fn Owner.final_places(self) -> List<Place> {
   @filers().filter_map(filer => filer.final_place())
 }
 
+// How many windows a register needs, to hold its final places.
+pub fn Owner.windows_needed(self) -> Int {
+  @final_places().map(place => @filer.charter.window_of(place.time) + 1).max() else 0
+}
+
 // Two attempts at the same time have the same place, so if this one got no receipt, the other's
 // will do.
 pub fn Owner.receipt_for(self, entry: Entry) -> Cosigned<Place>? {

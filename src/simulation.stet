@@ -120,8 +120,20 @@ fn Simulation.new(scenario: Scenario) -> Simulation {
 }
 
 pub fn Simulation.is_finished(self) -> Bool {
-  @filers_waiting == 0 and every i in 0..@servers.size {
-    not @is_honest(:server(i + 1)) or @servers[i].register.decisions.size >= @windows_needed
+  @filers_waiting == 0 and @honest_servers_have(@windows_needed)
+}
+
+// The numbers of the filings that keep the run from being finished.
+pub fn Simulation.unsettled_filings(self) -> List<Int> {
+  List.filled_by(@owners.size, index => index + 1).filter(filing => {
+    owner = @owners[filing - 1]
+    not owner.is_done() or not @honest_servers_have(owner.windows_needed())
+  })
+}
+
+fn Simulation.honest_servers_have(self, windows: Int) -> Bool {
+  every i in 0..@servers.size {
+    not @is_honest(:server(i + 1)) or @servers[i].register.decisions.size >= windows
   }
 }
 
@@ -154,9 +166,7 @@ fn Simulation.deliver(edit self, envelope: Envelope) {
       owner.on_message(envelope.message, edit outbox)
       if owner.is_done() {
         @filers_waiting -= 1
-        for place in owner.final_places() {
-          @windows_needed = max(@windows_needed, @scenario.charter.window_of(place.time) + 1)
-        }
+        @windows_needed = max(@windows_needed, owner.windows_needed())
       } else if owner.filer.request.attempt > attempt {
         @start_wait_for_stamps(filing)
       }
