@@ -29,6 +29,11 @@ check_quick() {
   [ "$code" = "$expected" ] || { echo "$*: exited with $code"; exit 1; }
 }
 
+check_quick 2 --servers 100000000000
+grep -q -e '--servers.* 300 ' errors
+check_quick 2 --filings 4294967295
+grep -q -e '--filings.* 1000000 ' errors
+
 check_quick 0 --skew 3600000
 check_quick 1 --loss 100 --window 1
 check_quick 0 --window 86400000 --span 2592000000 --delay 1
