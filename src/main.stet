@@ -74,6 +74,11 @@ fn is_digits(text: Str) -> Bool {
 }
 
 fn Options.scenario(self) -> Scenario {
+  // No option asks for more than 300 servers, or makes up more than a million filings.
+  claim if succeeds {
+    result.charter.servers <= 300 and result.filings.size <= max(@times.size, 1_000_000)
+  }
+
   var rng = random.new(@seed)
   clock_offsets = List.filled_by(@servers, _ => rng.between(0, @skew))
   filings = if @times.is_empty() {
