@@ -46,6 +46,8 @@ Some more to try:
     tmp/main --servers 7 --loss 30 --seed 2   # a larger network that loses messages
     tmp/main --help
 
+`--servers` may be from 4 to 300, and `--filings` at most 1000000.
+
 It exits with 0 if all is well, 1 if it gave up waiting for a filing, 2 for a wrong option, 3 if
 output was lost, and 4 if the audit found a broken rule.
 
@@ -194,7 +196,7 @@ a server is from 1 ms to `--delay`, plus that filer's distance. Between servers 
 
 **Proved of the command:** a run exits with 0 only if the audit found no broken rule. That leaves
 out the audit's last line, "Every filing was settled before the run ended". That a run which gave up
-exits with 1 is only tested.
+exits with 1 is only tested. No run has more than 300 servers, or more than 1000000 random filings.
 
 **Only tested:**
 

@@ -11,7 +11,11 @@ import ./printout
 import ./simulation { Scenario, Simulation }
 
 type Period = Int where 1 <= it <= 1_000_000_000_000
+type Servers = ServerCount where it <= max_servers
+type FilingCount = Int where 0 <= it <= max_filings
 
+const max_servers = 300
+const max_filings = 1_000_000
 const default_filings = 10
 
 // Simulates notary servers, one of which lies, and prints the register that they agree on.
@@ -19,16 +23,16 @@ const default_filings = 10
 // A TIME may also be TIME:SUBJECT or TIME:SUBJECT:CHEAT.
 // A subject is 1 to 20 of a-z, 0-9 and -. A cheat is shop, double or swap.
 data Options {
-  times: List<Text>,         // when each filing is sent, in order of filing number
-  filings: u32?,             // send N filings at random times instead (default: 10)
-  span: Period = 1500,       // those random times are below N
-  servers: ServerCount = 4,  // how many servers there are
-  liar: Int = 1,             // which server lies
-  lie: Lie = :mixed,         // how it lies
-  window: Period = 500,      // how long a window is
-  grace: Milliseconds?,      // how long after its end a window closes (default: skew + 3 * delay)
-  skew: Milliseconds = 40,   // the most that two clocks differ by
-  delay: Period = 30,        // the longest that a message takes
+  times: List<Text>,        // when each filing is sent, in order of filing number
+  filings: FilingCount?,    // send N filings at random times instead (default: 10)
+  span: Period = 1500,      // those random times are below N
+  servers: Servers = 4,     // how many servers there are
+  liar: Int = 1,            // which server lies
+  lie: Lie = :mixed,        // how it lies
+  window: Period = 500,     // how long a window is
+  grace: Milliseconds?,     // how long after its end a window closes (default: skew + 3 * delay)
+  skew: Milliseconds = 40,  // the most that two clocks differ by
+  delay: Period = 30,       // the longest that a message takes
   // filing F's messages take MS longer each way (0 to 10000), as in 5:40,2:150
   far: List<Text> = [],
   loss: Percent = 0,        // the percentage of messages that are lost
@@ -46,11 +50,21 @@ Options is cli.Cli { times as "TIME", lie as "--lie", far as "--far F:MS" }
 fn read_options() -> Options {
   options = cli.read<Options>("fair-filing") catch e {
     refuse_stray_pair()
-    fail e
+    fail with_count_limit(e)
   }
 
   refuse_stray_pair()
   options
+}
+
+// For a number that doesn't fit an Int, cli's own message leaves out the limit.
+fn with_count_limit(error: cli.Error) -> cli.Error {
+  if not "{error}".contains(" is out of range") { return error }
+  match "{error.name}" {
+    "--servers" => cli.invalid("fair-filing", "--servers must be 4 to {max_servers}")
+    "--filings" => cli.invalid("fair-filing", "--filings must be 0 to {max_filings}")
+    else => error
+  }
 }
 
 // With a space for its comma, a pair of --far would be read as a filing.

@@ -608,6 +608,33 @@ test "a bad option is refused, by name" with scenarios {
   })
 }
 
+test "a count is accepted up to its limit, and refused above it, however large" (excess: u64)
+    with scenarios {
+  with_tool(() => {
+    for (option, limit) in [("--servers", 300), ("--filings", 1_000_000)] {
+      expect cli.parse<Options>("fair-filing", [option, "{limit}"]).seed == 1
+      for count in [
+        "{i128(limit) + 1 + i128(excess)}",
+        "{limit}{excess}",
+        "{limit}{excess}{"0".repeat(40)}",
+      ] {
+        outcome = run_command("{option} {count}")
+        expect outcome.exit_code == 2 and outcome.stdout == ""
+        expect outcome.stderr.starts_with("fair-filing: {option} ")
+        expect outcome.stderr.ends_with(" {limit} (see --help)\n")
+      }
+    }
+  })
+}
+
+test "the help gives the limits on servers and filings" with scenarios {
+  with_tool(() => {
+    help = run_command("--help").stdout.lines()
+    expect help.any(line => line.starts_with("  --servers") and line.contains("(at most 300)"))
+    expect help.any(line => line.starts_with("  --filings") and line.contains("(0 to 1000000)"))
+  })
+}
+
 test "a bad subject or cheat is refused, with its whole argument" with scenarios {
   with_tool(() => {
     for bad in [
