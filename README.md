@@ -49,11 +49,21 @@ Some more to try:
 `--servers` may be from 4 to 300, and `--filings` at most 1000000.
 
 It exits with 0 if all is well, 1 if it gave up waiting for a filing, 2 for a wrong option, 3 if
-output was lost, and 4 if the audit found a broken rule.
+output was lost (or 101 if that was the help), 4 if the audit found a broken rule, and 102 if it ran
+out of memory.
 
-Four kinds of run take minutes: several hundred servers, millions of windows, thousands of windows
-on a network that loses nearly every message, and thousands of filers that are many seconds away.
-The last can take gigabytes too, since each of their repeats is on its way for that long.
+A run within those limits can still take minutes and gigabytes. Its cost grows with:
+
+- **Windows and filings.** Each takes time and memory. Empty windows count, so one filing sent after
+  a day makes 172,801 of them. A million filings take about a minute and 2 GB.
+- **Servers,** which multiply all the rest. Twice as many take four to ten times as long, and up to
+  four times the memory. 300 take about 20 s for ten filings.
+- **Waiting, divided by `--delay`.** Each filer or server that lacks an answer asks every server
+  again once in each round trip. Servers wait out the `--skew`, and a `swap` waits for its window to
+  close. With heavy loss or too little grace they may all wait until `--patience` runs out, which by
+  default is over 20 windows.
+- **Distance, divided by `--delay`,** for each far filer. It asks again all the while, and those
+  messages take memory for as long as they're on their way.
 
 ## Subjects and cheats
 
