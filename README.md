@@ -90,8 +90,8 @@ show that. A subject that has no entry when the run gives up is `not awarded`.
 Any number of filers may cheat:
 
 - `shop` waits until it has every server's stamp, or has a quorum and would ask again. It signs the
-  earliest quorum of them. A far one first waits out its whole round trip, so with no loss it has
-  every honest server's stamp to choose from.
+  earliest quorum of them. A far one doesn't settle for a quorum until its whole round trip is over,
+  so with no loss it has every honest server's stamp to choose from.
 - `double` files honestly, and once more as soon as its place is final. Only the earlier place
   counts, and the other's row has `-` for its number. Equal times make one row.
 - `swap` gets stamps for no subject, and signs a position that puts them to its subject. No honest
