@@ -1,11 +1,5 @@
 # Notes
 
-## Open questions
-- **Is a filing unsettled if it has a receipt, but its window is still open?** It's taken to be, as
-  in the audit's last line: a filing is settled once its filer knows its place and every honest
-  register has it. So `100:a --far 1:10 --patience 200` names F1 and suggests more grace, though
-  it's patience that it lacks. With that grace, it gets the message about patience.
-
 ## Rules that must always hold
 Filers may lie. "My filing" is an honest filer's, and those rules hold whatever the others do.
 
@@ -67,7 +61,8 @@ Filers may lie. "My filing" is an honest filer's, and those rules hold whatever 
 - A server sends its messages again only for its register's next window, and for those that a
   quorum has got to.
 - Empty windows are agreed on and printed too, so the register has no gaps.
-- A run ends when every filer knows its place, or both of them for a `double`, and every honest
-  server's register has them all. It gives up `--patience` after the last filing is sent, which by
-  default is 20 × (window + grace + skew + 100 × delay). Heavy loss or too little grace can cause
-  that. What was agreed so far is still printed, with the awards that follow from it.
+- A filing is unsettled until its filer knows its place, or both of them for a `double`, and every
+  honest register has it, even if it has a receipt.
+- A run ends when every filing is settled. It gives up `--patience` after the last filing is sent,
+  which by default is 20 × (window + grace + skew + 100 × delay). Heavy loss or too little grace can
+  cause that. What was agreed so far is still printed, with the awards that follow from it.
