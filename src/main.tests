@@ -4,6 +4,24 @@ import ./fixtures { far }
 
 fn with_tool(scene: fn()) { scenarios.run(main, autostart: false, scene) }
 
+// What main would simulate for this command line.
+fn scenario_of(command: Str) -> Scenario {
+  cli.parse<Options>("fair-filing", command.words().list()).scenario()
+}
+
+// How the printout ends when all is well.
+fn clean_audit(has_subjects: Bool) -> Text {
+  "Audit\n"
+    + "  yes  Every time lies between times that honest servers gave\n"
+    + "  yes  Every filing is where its filer asked\n"
+    + "  yes  Every filing that a quorum acknowledged is in its window\n"
+    + "  yes  Every honest server has the same page for each closed window\n"
+    + "  yes  The register goes by time, and then by filing number\n"
+    + "  yes  No filing is entered twice\n"
+    + (if has_subjects { "  yes  Every subject goes to its first filing\n" } else { "" })
+    + "  yes  Every filing was settled before the run ended\n"
+}
+
 // Every message takes 1 ms and the clocks agree, so each honest stamp is 1 ms after the sending.
 test "the register is printed with the evidence for each position" with scenarios {
   expected = """
@@ -25,15 +43,7 @@ test "the register is printed with the evidence for each position" with scenario
       #  filing  sent  attempt  time  stamps [median]            acknowledged by
       3  F1       199        1   200  S1=-59800 [S2=200] S3=200  S1 S2 S3
 
-    Audit
-      yes  Every time lies between times that honest servers gave
-      yes  Every filing is where its filer asked
-      yes  Every filing that a quorum acknowledged is in its window
-      yes  Every honest server has the same page for each closed window
-      yes  The register goes by time, and then by filing number
-      yes  No filing is entered twice
-      yes  Every filing was settled before the run ended
-
+    {clean_audit(has_subjects: false)}
     """
   with_tool(() => {
     expect run_command("199 10 10 --lie backdate --skew 0 --delay 1 --window 100")
@@ -60,8 +70,7 @@ test "a late filing is shown with its second attempt, or with no receipt" with s
 test "a run that's cut short shows the honest register that has got furthest" {
   var uneven_runs = 0
   for patience in 0..120 {
-    options = Options { times: ["5"], filings: none, window: 50, grace: 0, delay: 10, patience }
-    run = simulation.run(options.scenario())
+    run = simulation.run(scenario_of("5 --window 50 --grace 0 --delay 10 --patience {patience}"))
     sizes = run.honest_registers().map(register => register.decisions.size)
     expect printout.describe(run, []).count("\nWindow ") == sizes.max()
     if sizes.min() != sizes.max() { uneven_runs += 1 }
@@ -71,17 +80,7 @@ test "a run that's cut short shows the honest register that has got furthest" {
 }
 
 test "the default grace covers the skew and three trips, and the clocks use the whole skew" {
-  options = Options {
-    times: [],
-    filings: 50,
-    servers: 60,
-    skew: 3,
-    delay: 10,
-    grace: none,
-    patience: none,
-  }
-
-  scenario = options.scenario()
+  scenario = scenario_of("--filings 50 --servers 60 --skew 3 --delay 10")
   expect scenario.grace == 33
   expect Set.of(scenario.clock_offsets) == Set.of([0, 1, 2, 3])
   expect scenario.filings.size == 50 and scenario.filings.map(filing => filing.sent_at).is_sorted()
@@ -99,18 +98,8 @@ test "with the default grace and no loss, every filing gets a receipt at its fir
   seed: Int,
   lie: Lie,
 ) {
-  run = simulation.run(
-    Options {
-      times: [],
-      filings: 20,
-      span: 200,
-      window: 20,
-      grace: none,
-      patience: none,
-      lie,
-      seed,
-    }.scenario()
-  )
+  command = "--filings 20 --span 200 --window 20 --lie {lie.name} --seed {seed}"
+  run = simulation.run(scenario_of(command))
   expect run.owners.all(owner => owner.filer.stage is :acknowledged(_))
   for decision in run.honest_registers()[0].decisions {
     expect decision.statement.page.positions.all(signed => signed.statement.request.attempt == 1)
@@ -195,16 +184,7 @@ test "a later rival that shops can win with the liar's favor, but only disputabl
     Awards
       lot7: F2 at 122, disputable, against F1
 
-    Audit
-      yes  Every time lies between times that honest servers gave
-      yes  Every filing is where its filer asked
-      yes  Every filing that a quorum acknowledged is in its window
-      yes  Every honest server has the same page for each closed window
-      yes  The register goes by time, and then by filing number
-      yes  No filing is entered twice
-      yes  Every subject goes to its first filing
-      yes  Every filing was settled before the run ended
-
+    {clean_audit(has_subjects: true)}
     """
   with_tool(() => {
     expect run_command(command) == CommandResult { stdout: expected }
@@ -262,16 +242,7 @@ test "a double's later place has no number, and each place has its row" with sce
     Awards
       lot7: F1 at 497, disputable, against F2
 
-    Audit
-      yes  Every time lies between times that honest servers gave
-      yes  Every filing is where its filer asked
-      yes  Every filing that a quorum acknowledged is in its window
-      yes  Every honest server has the same page for each closed window
-      yes  The register goes by time, and then by filing number
-      yes  No filing is entered twice
-      yes  Every subject goes to its first filing
-      yes  Every filing was settled before the run ended
-
+    {clean_audit(has_subjects: true)}
     """
   with_tool(() => {
     expect run_command(command) == CommandResult { stdout: expected }
@@ -308,15 +279,7 @@ test "a far filer loses its place to a nearer one that was sent later" with scen
       1  F2       120        1   144  S2=142 [S3=144] S1=149  S1 S2 S3
       2  F1       100        1   174  S2=172 [S3=174] S1=179  S1 S2 S3
 
-    Audit
-      yes  Every time lies between times that honest servers gave
-      yes  Every filing is where its filer asked
-      yes  Every filing that a quorum acknowledged is in its window
-      yes  Every honest server has the same page for each closed window
-      yes  The register goes by time, and then by filing number
-      yes  No filing is entered twice
-      yes  Every filing was settled before the run ended
-
+    {clean_audit(has_subjects: false)}
     """
   with_tool(() => {
     expect run_command(command) == CommandResult { stdout: expected }
@@ -343,16 +306,7 @@ test "far filers are listed by filing number, and a cheat can be one" with scena
     Awards
       a: F3 at 154, unopposed
 
-    Audit
-      yes  Every time lies between times that honest servers gave
-      yes  Every filing is where its filer asked
-      yes  Every filing that a quorum acknowledged is in its window
-      yes  Every honest server has the same page for each closed window
-      yes  The register goes by time, and then by filing number
-      yes  No filing is entered twice
-      yes  Every subject goes to its first filing
-      yes  Every filing was settled before the run ended
-
+    {clean_audit(has_subjects: true)}
     """
   with_tool(() => {
     expect run_command(command) == CommandResult { stdout: expected }
@@ -472,7 +426,7 @@ fn far_command(seed: Int) -> Text {
 
 test "a run that gives up says what the model does" (seed: Int) with scenarios {
   command = far_command(seed)
-  run = simulation.run(cli.parse<Options>("fair-filing", command.words().list()).scenario())
+  run = simulation.run(scenario_of(command))
   with_tool(() => {
     outcome = run_command(command)
     expect (outcome.exit_code, outcome.stderr)
@@ -503,9 +457,8 @@ test "a win that's owed to a rival's distance is disputable" with scenarios {
 }
 
 test "--far can name a random filing, and changes nothing else in the scenario" {
-  options = Options { times: [], filings: none, grace: none, patience: none }
-  expect Options { ..options, far: ["10:10000"] }.scenario()
-    == Scenario { ..options.scenario(), distances: far([(10, 10_000)]) }
+  expect scenario_of("--far 10:10000")
+    == Scenario { ..scenario_of(""), distances: far([(10, 10_000)]) }
 }
 
 test "a bad pair in --far is refused, and quoted" with scenarios {
@@ -660,15 +613,7 @@ test "a bad subject or cheat is refused, with its whole argument" with scenarios
 // No option makes a run break a rule, so this gives main's last step a verdict of its own.
 test "a broken rule is shown, and exits with 4 even if the run gave up too" with scenarios {
   rule = each(Rule.all)
-  options = Options {
-    times: ["5:a"],
-    filings: none,
-    grace: none,
-    patience: 1000,
-    loss: each(0, 100),
-  }
-
-  run = simulation.run(options.scenario())
+  run = simulation.run(scenario_of("5:a --patience 1000 --loss {each(0, 100)}"))
   scenarios.run(() => conclude(run, [rule], only_awards: false), autostart: false, () => {
     outcome = run_command("")
     expect outcome.exit_code == 4

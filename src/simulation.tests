@@ -35,6 +35,22 @@ fn Server.pages(self) -> List<List<(Int, Int)>> {
   @register.places().map(page => page.map(place => (place.time, place.filing)))
 }
 
+fn expect_clean_finish(simulation: Simulation) {
+  expect simulation.is_finished() and simulation.broken_rules().is_empty()
+}
+
+fn expect_receipts_at_first_attempt(simulation: Simulation) {
+  for owner in simulation.owners {
+    expect owner.filer.request.attempt == 1 and owner.filer.stage is :acknowledged(_)
+  }
+}
+
+// Each thing that's drawn from a seed has a stream of its own, so that none follows from another.
+// The simulator uses the streams below 3.
+type Draw = wild_messages | long_waits | rivals | cut_short | race | distances | loss | tight_grace
+
+fn rng_for(draw: Draw, seed: Int) -> Rng { random.stream(seed, 3 + Int(draw)) }
+
 test "filings go in the window of their time, and ties go by filing number" {
   for server in run(steady([99, 10, 98, 10, 350])).servers {
     expect server.pages() == [[(11, 2), (11, 4), (99, 3)], [(100, 1)], [], [(351, 5)]]
@@ -58,8 +74,7 @@ test "a filing is stamped and entered for its own subject" {
 
 test "lost messages are sent again" {
   simulation = run(Scenario { ..steady([10, 20, 150]), loss: 40, seed: each(1..=10) })
-  expect simulation.is_finished()
-  expect simulation.broken_rules().is_empty()
+  expect_clean_finish(simulation)
 }
 
 test "a network that loses everything runs out the patience" {
@@ -170,8 +185,7 @@ test "on a rough network, every filing is entered once, where its filer was told
   lie: Lie,
 ) {
   simulation = run(rough(seed, lie))
-  expect simulation.is_finished()
-  expect simulation.broken_rules().is_empty()
+  expect_clean_finish(simulation)
 
   told = simulation.owners.filter_map(owner => owner.filer.final_place())
   expect told.size == 12
@@ -184,7 +198,7 @@ test "on a rough network, every filing is entered once, where its filer was told
 test "a filing that's late time after time gets in at last" {
   simulation = run(rough(-18, :silent))
   expect simulation.owners.any(owner => owner.filer.request.attempt >= 20)
-  expect simulation.is_finished() and simulation.broken_rules().is_empty()
+  expect_clean_finish(simulation)
 }
 
 test "rough networks reach second attempts, entries with no receipt and third rounds" {
@@ -226,7 +240,7 @@ fn wild_message(key: SigningKey, filings: [Filing], edit rng: Rng) -> Message {
 }
 
 fn Simulation.add_wild_messages(edit self) {
-  var rng = random.stream(@scenario.seed, 3)
+  var rng = rng_for(:wild_messages, @scenario.seed)
   for _ in 0..600 {
     parties = [Party.server(rng.between(1, @scenario.charter.servers)), :filer(rng.between(1, 12))]
     to = parties[rng.below(2)]
@@ -246,7 +260,7 @@ test "a liar that also sends whatever it likes can't cost a filing its first att
   var simulation = Simulation(Scenario { ..base, loss: 0, grace, patience: 60_000 })
   simulation.add_wild_messages()
   simulation.play()
-  expect simulation.is_finished() and simulation.broken_rules().is_empty()
+  expect_clean_finish(simulation)
   expect simulation.owners.all(owner => owner.filer.request.attempt == 1)
   for register in simulation.honest_registers() {
     expect register.places().sum(page => page.size) == 12
@@ -256,7 +270,7 @@ test "a liar that also sends whatever it likes can't cost a filing its first att
 // A run that plays out its waits would take hours.
 test "waiting takes no work, however long the windows and the grace are" (seed: Int, lie: Lie) {
   base = rough(seed, lie)
-  var rng = random.stream(seed, 3)
+  var rng = rng_for(:long_waits, seed)
   window_length = rng.between(1, 1_000_000_000_000)
   simulation = run(Scenario {
     ..base,
@@ -266,7 +280,7 @@ test "waiting takes no work, however long the windows and the grace are" (seed: 
     patience: base.patience + 10 * window_length,
   })
 
-  expect simulation.is_finished() and simulation.broken_rules().is_empty()
+  expect_clean_finish(simulation)
 }
 
 // A slow model of `play`, which skips nothing.
@@ -310,7 +324,7 @@ test "a swap starts again as soon as its window is decided, and takes no work to
   filings = List.filled(3, Filing { sent_at: 10, subject: "a", cheat: :swap })
   charter = Charter { ..four, window_length }
   simulation = run(Scenario { ..steady([]), charter, filings, patience: 3 * window_length })
-  expect simulation.is_finished() and simulation.broken_rules().is_empty()
+  expect_clean_finish(simulation)
   time = window_length + 57
   expect simulation.servers[0].pages() == [[], [(time, 1), (time, 2), (time, 3)]]
 }
@@ -319,7 +333,7 @@ test "a swap starts again as soon as its window is decided, and takes no work to
 // long.
 fn contested(seed: Int, lie: Lie) -> Scenario {
   base = rough(seed, lie)
-  var rng = random.stream(seed, 4)
+  var rng = rng_for(:rivals, seed)
   subjects: List<Subject> = ["a", "b", "c", "d", "e"]
   filings = base.filings.map(filing => {
     subject = subjects.get(rng.below(6)) else return filing
@@ -356,7 +370,7 @@ test "among cheats, every filing has one number, its own subject and the places 
 ) {
   scenario = contested(seed, lie)
   simulation = run(scenario)
-  expect simulation.is_finished() and simulation.broken_rules().is_empty()
+  expect_clean_finish(simulation)
   for index, owner in simulation.owners {
     expect owner.final_places().size == if scenario.filings[index].cheat == :double { 2 } else { 1 }
   }
@@ -381,7 +395,7 @@ test "whenever a run is cut short, each server's awards follow the model and wil
 ) {
   scenario = contested(seed, lie)
   final = Queue.of(run(scenario).honest_registers()[0].entries())
-  patience = random.stream(seed, 5).below(400)
+  patience = rng_for(:cut_short, seed).below(400)
   for register in run(Scenario { ..scenario, patience }).honest_registers() {
     for Award { subject, win } in scenario.awards(Queue.of(register.entries())) {
       expect win == model_win(scenario, register.entries(), subject)
@@ -394,7 +408,7 @@ test "whenever a run is cut short, each server's awards follow the model and wil
 // clocks are at the two ends of the skew, which is the worst case.
 fn close_race(seed: Int, lie: Lie) -> Scenario {
   base = contested(seed, lie)
-  var rng = random.stream(seed, 5)
+  var rng = rng_for(:race, seed)
   (skew, max_delay) = (rng.below(6), rng.between(1, 4))
   filings = List.filled_by(12, i => Filing {
     sent_at: 45 * (i / 2) + rng.below(2 * (skew + max_delay)),
@@ -411,7 +425,7 @@ fn contests(scenario: Scenario, is_liar_wild: Bool = false) -> List<(Verdict, Bo
   var simulation = Simulation(scenario)
   if is_liar_wild { simulation.add_wild_messages() }
   simulation.play()
-  expect simulation.is_finished() and simulation.broken_rules().is_empty()
+  expect_clean_finish(simulation)
   awards = scenario.awards(Queue.of(simulation.honest_registers()[0].entries()))
   awards.filter_map(award => award.win).map(win => {
     sent_at = scenario.filings[win.winner.request.filing - 1].sent_at
@@ -443,7 +457,7 @@ test "a double's second filing can come before its first, or at the same time" {
   for seed in 0..100 {
     scenario = Scenario { ..steady([]), filings, clock_offsets: [0, 20, 12, 16], lie: :mixed, seed }
     simulation = run(scenario)
-    expect simulation.is_finished() and simulation.broken_rules().is_empty()
+    expect_clean_finish(simulation)
     [first, second] = simulation.owners[0].final_places() else panic("it didn't file twice")
     orders.add((second.time - first.time).sign())
 
@@ -468,7 +482,7 @@ test "a far filer's stamps are later by its distance, whether or not it cheats" 
 // decided. The decision and a new request take a trip each.
 test "a far filer that misses its window starts again, from as far away" {
   simulation = run(Scenario { ..steady([50]), distances: far([(1, 39)]) })
-  expect simulation.is_finished() and simulation.broken_rules().is_empty()
+  expect_clean_finish(simulation)
   expect simulation.owners[0].filer.request.attempt == 2
   expect simulation.servers[0].pages() == [[], [], [(250, 1)]]
 }
@@ -488,7 +502,7 @@ test "a far filer asks again as often as any other" {
 
 // Places about half of the filers up to this far away.
 fn Scenario.scattered(self, furthest: Distance) -> Scenario {
-  var rng = random.stream(@seed, 6), distances = Distances {}
+  var rng = rng_for(:distances, @seed), distances = Distances {}
   for filing in 1..=@filings.size {
     if rng.below(2) == 0 { distances.by_filing[filing] = rng.between(0, furthest) }
   }
@@ -517,10 +531,8 @@ test "with no loss, grace for a distance each way gets a far filer a receipt at 
 ) {
   base = rough(seed, lie).scattered(80)
   simulation = run(Scenario { ..base, loss: 0, grace: base.skew + 3 * base.max_delay + 2 * 80 })
-  expect simulation.is_finished() and simulation.broken_rules().is_empty()
-  for owner in simulation.owners {
-    expect owner.filer.request.attempt == 1 and owner.filer.stage is :acknowledged(_)
-  }
+  expect_clean_finish(simulation)
+  expect_receipts_at_first_attempt(simulation)
 }
 
 // Honest filers and shops, all at one distance, with no loss and the default grace plus twice that
@@ -528,7 +540,7 @@ test "with no loss, grace for a distance each way gets a far filer a receipt at 
 // and the clocks are at the two ends of the skew.
 fn just_enough_grace(seed: Int, lie: Lie) -> Scenario {
   base = rough(seed, lie)
-  var rng = random.stream(seed, 8)
+  var rng = rng_for(:tight_grace, seed)
   (skew, max_delay, distance) = (rng.below(3), rng.between(1, 5), rng.below(25))
   Scenario {
     ..base,
@@ -552,10 +564,8 @@ test "with no loss and just enough grace, no honest filer or shop misses its win
   lie: Lie,
 ) {
   simulation = run(just_enough_grace(seed, lie))
-  expect simulation.is_finished() and simulation.broken_rules().is_empty()
-  for owner in simulation.owners {
-    expect owner.filer.request.attempt == 1 and owner.filer.stage is :acknowledged(_)
-  }
+  expect_clean_finish(simulation)
+  expect_receipts_at_first_attempt(simulation)
 }
 
 // A server that's asked again gives the same time.
@@ -599,7 +609,7 @@ test "a far swap's repeats are already on their way when its window is decided" 
     patience: 3 * window_length,
   })
 
-  expect simulation.is_finished() and simulation.broken_rules().is_empty()
+  expect_clean_finish(simulation)
   expect simulation.servers[0].pages() == [[], [(window_length + 57 + 2 * distance, 1)]]
 }
 
@@ -624,7 +634,7 @@ test "far races have clear wins, and disputable ones by a filing that wasn't sen
 // A far race that loses up to 40% of its messages, with the grace to send them again.
 fn lossy_race(seed: Int, lie: Lie) -> Scenario {
   base = far_race(seed, lie)
-  Scenario { ..base, loss: random.stream(seed, 7).between(0, 40), grace: base.grace + 100 }
+  Scenario { ..base, loss: rng_for(:loss, seed).between(0, 40), grace: base.grace + 100 }
 }
 
 test "whatever is lost, a clear winner was really sent before every rival" (seed: Int, lie: Lie) {
