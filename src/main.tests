@@ -51,6 +51,79 @@ test "the register is printed with the evidence for each position" with scenario
   })
 }
 
+test "a late stamp moves no filing across a window's end" with scenarios {
+  command = "99 98 98 310 --lie postdate --skew 0 --delay 1 --window 100"
+  expected = """
+    Servers  4, of which 3 make a quorum
+    Clocks   S1 +0, S2 +0, S3 +0, S4 +0 ms
+    Windows  100 ms long, closed 3 ms after they end
+    Network  up to 1 ms of delay, 0% loss, seed 1
+    Liar     S1 stamps filings a minute late (4 messages changed or withheld)
+
+    Window 0, 0 to 99 ms: agreed by S2 S3 S4 in round 1, led by S1
+      #  filing  sent  attempt  time  stamps [median]         acknowledged by
+      1  F2        98        1    99  S2=99 [S3=99] S1=60099  S1 S2 S3
+      2  F3        98        1    99  S2=99 [S3=99] S1=60099  S1 S2 S3
+
+    Window 1, 100 to 199 ms: agreed by S2 S3 S4 in round 1, led by S2
+      #  filing  sent  attempt  time  stamps [median]           acknowledged by
+      3  F1        99        1   100  S2=100 [S3=100] S1=60100  S1 S2 S3
+
+    Window 2, 200 to 299 ms: agreed by S1 S2 S4 in round 1, led by S3
+      no filings
+
+    Window 3, 300 to 399 ms: agreed by S1 S2 S3 in round 1, led by S4
+      #  filing  sent  attempt  time  stamps [median]           acknowledged by
+      4  F4       310        1   311  S2=311 [S3=311] S1=60311  S1 S2 S3
+
+    {clean_audit(has_subjects: false)}
+    """
+  with_tool(() => {
+    expect run_command(command) == CommandResult { stdout: expected }
+  })
+}
+
+test "a leader that reverses the queue is shown to have lost its round" with scenarios {
+  command = "20 10 --lie reorder --delay 1"
+  expected = """
+    Servers  4, of which 3 make a quorum
+    Clocks   S1 +28, S2 +21, S3 +23, S4 +16 ms
+    Windows  500 ms long, closed 43 ms after they end
+    Network  up to 1 ms of delay, 0% loss, seed 1
+    Liar     S1 turns each window's queue back to front (36 messages changed or withheld)
+
+    Window 0, 0 to 499 ms: agreed by S2 S3 S4 in round 2, led by S2
+      #  filing  sent  attempt  time  stamps [median]      acknowledged by
+      1  F2        10        1    34  S2=32 [S3=34] S1=39  S1 S2 S3
+      2  F1        20        1    44  S2=42 [S3=44] S1=49  S1 S2 S3
+
+    {clean_audit(has_subjects: false)}
+    """
+  with_tool(() => {
+    expect run_command(command) == CommandResult { stdout: expected }
+  })
+}
+
+test "of an even number of stamps, the earlier of the middle two is the median" with scenarios {
+  command = "100 --servers 5 --delay 1 --lie honest"
+  expected = """
+    Servers  5, of which 4 make a quorum
+    Clocks   S1 +28, S2 +21, S3 +23, S4 +16, S5 +28 ms
+    Windows  500 ms long, closed 43 ms after they end
+    Network  up to 1 ms of delay, 0% loss, seed 1
+    Liar     none
+
+    Window 0, 0 to 499 ms: agreed by S1 S2 S4 S5 in round 1, led by S1
+      #  filing  sent  attempt  time  stamps [median]                acknowledged by
+      1  F1       100        1   122  S4=117 [S2=122] S3=124 S1=129  S1 S2 S3 S4
+
+    {clean_audit(has_subjects: false)}
+    """
+  with_tool(() => {
+    expect run_command(command) == CommandResult { stdout: expected }
+  })
+}
+
 test "a late filing is shown with its second attempt, or with no receipt" with scenarios {
   late = "90 95 --window 100 --grace 0 --delay 10 --skew 10 --lie censor --liar 2"
   second_attempt = """
@@ -110,9 +183,18 @@ test "with the default grace and no loss, every filing gets a receipt at its fir
 }
 
 test "no filings make an empty register" with scenarios {
+  command = "--filings 0"
+  expected = """
+    Servers  4, of which 3 make a quorum
+    Clocks   S1 +28, S2 +21, S3 +23, S4 +16 ms
+    Windows  500 ms long, closed 130 ms after they end
+    Network  up to 30 ms of delay, 0% loss, seed 1
+    Liar     S1 picks one of its tricks for each message (0 messages changed or withheld)
+
+    {clean_audit(has_subjects: false)}
+    """
   with_tool(() => {
-    outcome = run_command("--filings 0")
-    expect outcome.exit_code == 0 and not outcome.stdout.contains("Window 0")
+    expect run_command(command) == CommandResult { stdout: expected }
   })
 }
 
@@ -391,6 +473,18 @@ test "a far filer is named only while it's unsettled and short of grace" with sc
   })
 }
 
+test "a receipt doesn't settle a filing that isn't in the registers yet" with scenarios {
+  command = "100:a --far 1:10 --patience 200 --awards"
+  expect simulation.run(scenario_of(command)).owners[0].filer.stage is :acknowledged(_)
+  with_tool(() => {
+    expect run_command(command) == CommandResult {
+      exit_code: 1,
+      stdout: "Awards\n  a: not awarded\n",
+      stderr: "fair-filing: gave up waiting; F1 is 10 ms away, so try --grace 150\n",
+    }
+  })
+}
+
 // A slow model of what a run says when it gives up, from the ticket's words.
 fn model_advice(run: Simulation) -> Text {
   var advice: Text = general_advice, farthest = 0
@@ -456,6 +550,14 @@ test "a win that's owed to a rival's distance is disputable" with scenarios {
   })
 }
 
+test "far cheats are judged with their distances, from every --far" with scenarios {
+  command = "100:a:double 100:b:shop 161:a 148:b --far=1:20 --far 2:10 --delay 1 --lie honest"
+  expected = "Awards\n  a: F1 at 144, clear, against F3\n  b: F2 at 132, disputable, against F4\n"
+  with_tool(() => {
+    expect run_command("{command} --awards") == CommandResult { stdout: expected }
+  })
+}
+
 test "--far can name a random filing, and changes nothing else in the scenario" {
   expect scenario_of("--far 10:10000")
     == Scenario { ..scenario_of(""), distances: far([(10, 10_000)]) }
@@ -490,6 +592,7 @@ test "a space for a comma in --far is refused, but such an argument elsewhere is
     with scenarios {
   with_tool(() => {
     expect run_command("100:a 120:a --far 1:5 2:50 --awards") == refusal_of_stray("2:50")
+    expect run_command("--filings 3 --far=1:5 2:50") == refusal_of_stray("2:50")
     expect run_command("100:a 2:50 --far 1:5 120:a --delay 1 --lie honest --awards")
       == CommandResult {
         stdout: "Awards\n  50: F2 at 26, unopposed\n  a: F1 at 129, disputable, against F3\n",
@@ -513,6 +616,12 @@ test "a pair straight after any --far's pairs is refused, whatever else is given
         }
       }
     }
+  })
+}
+
+test "--help is answered even after a stray pair" with scenarios {
+  with_tool(() => {
+    expect run_command("--far 1:5 2:50 --help") == run_command("--help")
   })
 }
 
@@ -576,6 +685,15 @@ test "a count is accepted up to its limit, and refused above it, however large" 
         expect outcome.stderr.starts_with("fair-filing: {option} ")
         expect outcome.stderr.ends_with(" {limit} (see --help)\n")
       }
+    }
+  })
+}
+
+test "a count that doesn't fit 64 bits is refused with its limit" with scenarios {
+  with_tool(() => {
+    expect run_command("--servers 99999999999999999999999") == CommandResult {
+      exit_code: 2,
+      stderr: "fair-filing: --servers must be 4 to 300 (see --help)\n",
     }
   })
 }
