@@ -47,9 +47,16 @@ fn expect_receipts_at_first_attempt(simulation: Simulation) {
 
 // Each thing that's drawn from a seed has a stream of its own, so that none follows from another.
 // The simulator uses the streams below 3.
-type Draw = wild_messages | long_waits | rivals | cut_short | race | distances | loss | tight_grace
+type Draw = wild_messages | long_waits | rivals | cut_short | race | distances | tight_grace | seeds
 
 fn rng_for(draw: Draw, seed: Int) -> Rng { random.stream(seed, 3 + Int(draw)) }
+
+// The slower a test is, the fewer inputs it's given. So one that covers several kinds of run makes
+// each input go further with this.
+fn seed_for_each_lie(seed: Int) -> List<(Int, Lie)> {
+  var rng = rng_for(:seeds, seed)
+  Lie.all.map(lie => (rng.below(Int.max_value()), lie))
+}
 
 test "filings go in the window of their time, and ties go by filing number" {
   for server in run(steady([99, 10, 98, 10, 350])).servers {
@@ -389,14 +396,12 @@ test "among cheats, every filing has one number, its own subject and the places 
   }
 }
 
-test "whenever a run is cut short, each server's awards follow the model and will never change" (
-  seed: Int,
-  lie: Lie,
-) {
-  scenario = contested(seed, lie)
-  final = Queue.of(run(scenario).honest_registers()[0].entries())
-  patience = rng_for(:cut_short, seed).below(400)
-  for register in run(Scenario { ..scenario, patience }).honest_registers() {
+// This is for each honest server, both at the end and in a run that's cut short.
+fn expect_final_awards_by_model(scenario: Scenario) {
+  at_end = run(scenario).honest_registers()
+  final = Queue.of(at_end[0].entries())
+  patience = rng_for(:cut_short, scenario.seed).below(400)
+  for register in at_end + run(Scenario { ..scenario, patience }).honest_registers() {
     for Award { subject, win } in scenario.awards(Queue.of(register.entries())) {
       expect win == model_win(scenario, register.entries(), subject)
       expect win is none or win?.winner == final.winners.get(subject)
@@ -404,20 +409,43 @@ test "whenever a run is cut short, each server's awards follow the model and wil
   }
 }
 
-// Nothing is lost, and each pair of rivals is sent about as far apart as the clocks can hide. The
-// clocks are at the two ends of the skew, which is the worst case.
-fn close_race(seed: Int, lie: Lie) -> Scenario {
-  base = contested(seed, lie)
-  var rng = rng_for(:race, seed)
-  (skew, max_delay) = (rng.below(6), rng.between(1, 4))
-  filings = List.filled_by(12, i => Filing {
-    sent_at: 45 * (i / 2) + rng.below(2 * (skew + max_delay)),
-    subject: Subject.of("{i / 2}"),
-    cheat: base.filings[i].cheat,
-  })
+test "awards follow the model, and never change" (seed: Int) {
+  for (run_seed, lie) in seed_for_each_lie(seed) {
+    expect_final_awards_by_model(contested(run_seed, lie))
+    expect_final_awards_by_model(race(:far, run_seed, lie))
+    expect_final_awards_by_model(race(:lossy, run_seed, lie))
+  }
+}
 
-  clock_offsets = base.clock_offsets.map(_ => skew * rng.below(2))
-  Scenario { ..base, filings, clock_offsets, skew, max_delay, grace: rng.below(20), loss: 0 }
+// The spare grace covers the distance each way, and sending lost messages again.
+table Race | max_distance: Distance | max_loss: Percent | spare_grace: Int {
+  close    | 0                      | 0                 | 0
+  far      | 15                     | 0                 | 30
+  lossy    | 15                     | 40                | 130
+}
+
+// Six pairs of rivals, nearly half of whom cheat. Each pair is sent about as far apart as the
+// clocks can hide, and the clocks are at the two ends of the skew, which is the worst case.
+fn race(kind: Race, seed: Int, lie: Lie) -> Scenario {
+  var rng = rng_for(:race, seed)
+  (servers, skew, max_delay) = (rng.between(4, 7), rng.below(6), rng.between(1, 4))
+  Scenario {
+    charter: Charter { servers, window_length: rng.between(50, 150) },
+    filings: List.filled_by(12, i => Filing {
+      sent_at: 45 * (i / 2) + rng.below(2 * (skew + max_delay)),
+      subject: Subject.of("{i / 2}"),
+      cheat: Cheat.all.get(rng.below(7)),
+    }),
+    clock_offsets: List.filled_by(servers, _ => skew * rng.below(2)),
+    skew,
+    grace: rng.below(20) + kind.spare_grace,
+    max_delay,
+    loss: rng.between(0, kind.max_loss),
+    patience: 120_000,
+    liar: rng.between(1, servers),
+    lie,
+    seed,
+  }.scattered(kind.max_distance)
 }
 
 // Each win over a rival, and whether the winner was really sent before them all.
@@ -433,21 +461,29 @@ fn contests(scenario: Scenario, is_liar_wild: Bool = false) -> List<(Verdict, Bo
   })
 }
 
-test "with no loss, a clear winner was really sent before every rival" (seed: Int, lie: Lie) {
-  expect not contests(close_race(seed, lie)).has((:clear, false))
+test "a clear winner was really sent before every rival" (seed: Int) {
+  for (race_seed, lie) in seed_for_each_lie(seed) {
+    wild_lie = if lie is :honest { Lie.favor } else { lie }
+    for kind in Race.all {
+      expect not contests(race(kind, race_seed, lie)).has((:clear, false))
+      expect not contests(race(kind, race_seed, wild_lie), is_liar_wild: true).has((:clear, false))
+    }
+  }
 }
 
-test "a liar that sends whatever it likes can't make a later rival's win clear" (
-  seed: Int,
-  lie: Lie,
-) {
-  scenario = close_race(seed, if lie is :honest { :favor } else { lie })
-  expect not contests(scenario, is_liar_wild: true).has((:clear, false))
+// The tests below use this to show that the races are close enough to catch a wrong verdict.
+fn contests_with_favor(kind: Race) -> Set<(Verdict, Bool)> {
+  Set.of(List.filled_by(40, seed => contests(race(kind, seed, :favor))).flat_map(each => each))
 }
 
-test "close races have clear wins, and disputable ones by a filing that wasn't sent first" {
-  outcomes = List.filled_by(40, seed => contests(close_race(seed, :favor))).flat_map(each => each)
-  expect Set.of(outcomes) == Set.of([(:clear, true), (:disputable, true), (:disputable, false)])
+test "races with no loss have clear wins, and disputable ones by a filing that wasn't sent first" {
+  expect contests_with_favor(each(:close, :far))
+    == Set.of([(:clear, true), (:disputable, true), (:disputable, false)])
+}
+
+test "lossy races have presumed wins by a filing that wasn't sent first" {
+  outcomes = contests_with_favor(:lossy)
+  expect outcomes.has((:presumed, true)) and outcomes.has((:presumed, false))
 }
 
 // Its filings are 4 ms apart, and the liar's tricks choose among clocks that are 4 and 8 ms apart.
@@ -613,53 +649,12 @@ test "a far swap's repeats are already on their way when its window is decided" 
   expect simulation.servers[0].pages() == [[], [(window_length + 57 + 2 * distance, 1)]]
 }
 
-// A close race in which distance can hide as much as the clocks can, with just enough grace for it.
-fn far_race(seed: Int, lie: Lie) -> Scenario {
-  base = close_race(seed, lie)
-  Scenario { ..base.scattered(15), grace: base.grace + 2 * 15 }
-}
-
-test "with no loss, a clear winner was really sent before every rival, however far" (
-  seed: Int,
-  lie: Lie,
-) {
-  expect not contests(far_race(seed, lie), is_liar_wild: lie is not :honest).has((:clear, false))
-}
-
-test "far races have clear wins, and disputable ones by a filing that wasn't sent first" {
-  outcomes = List.filled_by(40, seed => contests(far_race(seed, :favor))).flat_map(each => each)
-  expect Set.of(outcomes) == Set.of([(:clear, true), (:disputable, true), (:disputable, false)])
-}
-
-// A far race that loses up to 40% of its messages, with the grace to send them again.
-fn lossy_race(seed: Int, lie: Lie) -> Scenario {
-  base = far_race(seed, lie)
-  Scenario { ..base, loss: rng_for(:loss, seed).between(0, 40), grace: base.grace + 100 }
-}
-
-test "whatever is lost, a clear winner was really sent before every rival" (seed: Int, lie: Lie) {
-  expect not contests(lossy_race(seed, lie)).has((:clear, false))
-}
-
-test "lossy races have presumed wins by a filing that wasn't sent first" {
-  outcomes = List.filled_by(40, seed => contests(lossy_race(seed, :favor))).flat_map(each => each)
-  expect outcomes.has((:presumed, true)) and outcomes.has((:presumed, false))
-}
-
-test "awards among far filers follow the model" (seed: Int, lie: Lie) {
-  scenario = each(far_race(seed, lie), lossy_race(seed, lie))
-  entries = run(scenario).honest_registers()[0].entries()
-  for Award { subject, win } in scenario.awards(Queue.of(entries)) {
-    expect win == model_win(scenario, entries, subject)
-  }
-}
-
 // This is what `clear_winner_was_sent_first` assumes of the simulator.
 test "honest stamps trail the distance, at first by at most skew and delay if nothing is lost" (
   seed: Int,
   lie: Lie,
 ) {
-  scenario = each(far_race(seed, lie), lossy_race(seed, lie))
+  scenario = race(each(:far, :lossy), seed, lie)
   simulation = run(scenario)
   for decision in simulation.honest_registers()[0].decisions {
     for stamp in decision.statement.page.positions.flat_map(signed => signed.statement.stamps) {
