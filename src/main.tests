@@ -2,15 +2,15 @@
 import server/scenarios { CommandResult, run_command }
 import ./fixtures { far }
 
-fn with_tool(scene: fn()) { scenarios.run(main, autostart: false, scene) }
+pub fn with_tool(scene: fn()) { scenarios.run(main, autostart: false, scene) }
 
 // What main would simulate for this command line.
-fn scenario_of(command: Str) -> Scenario {
+pub fn scenario_of(command: Str) -> Scenario {
   cli.parse<Options>("fair-filing", command.words().list()).scenario()
 }
 
 // How the printout ends when all is well.
-fn clean_audit(has_subjects: Bool) -> Text {
+pub fn clean_audit(has_subjects: Bool) -> Text {
   "Audit\n"
     + "  yes  Every time lies between times that honest servers gave\n"
     + "  yes  Every filing is where its filer asked\n"

@@ -7,36 +7,8 @@ import ./message { Message }
 import ./page { Page }
 import ./position { Entry, Place, Position, Request, Stamp, Subject }
 import ./signing { SigningKey }
-
-// Every message takes exactly 1 ms, so a filing's time can be worked out by hand.
-fn steady(sent_at: [Int]) -> Scenario {
-  Scenario {
-    charter: four,
-    filings: sent_at.map(time => Filing { sent_at: time }),
-    clock_offsets: [0, 0, 0, 0],
-    skew: 40,
-    grace: 50,
-    max_delay: 1,
-    loss: 0,
-    patience: 60_000,
-    liar: 1,
-    lie: :honest,
-    seed: 1,
-  }
-}
-
-// The places in each window, without their evidence.
-fn Register.places(self) -> List<List<Place>> {
-  @decisions.map(votes => votes.statement.page.positions.map(signed => signed.statement.place()))
-}
-
-// Each window's (time, filing) pairs.
-fn Server.pages(self) -> List<List<(Int, Int)>> {
-  @register.places().map(page => page.map(place => (place.time, place.filing)))
-}
-
-fn expect_clean_finish(simulation: Simulation) {
-  expect simulation.is_finished() and simulation.broken_rules().is_empty()
+import ./topics/runs {
+  contested, expect_clean_finish, pages_in, places_in, rng_for, rough, scattered, steady,
 }
 
 fn expect_receipts_at_first_attempt(simulation: Simulation) {
@@ -44,12 +16,6 @@ fn expect_receipts_at_first_attempt(simulation: Simulation) {
     expect owner.filer.request.attempt == 1 and owner.filer.stage is :acknowledged(_)
   }
 }
-
-// Each thing that's drawn from a seed has a stream of its own, so that none follows from another.
-// The simulator uses the streams below 3.
-type Draw = wild_messages | long_waits | rivals | cut_short | race | distances | tight_grace | seeds
-
-fn rng_for(draw: Draw, seed: Int) -> Rng { random.stream(seed, 3 + Int(draw)) }
 
 // The slower a test is, the fewer inputs it's given. So one that covers several kinds of run makes
 // each input go further with this.
@@ -59,21 +25,22 @@ fn seed_for_each_lie(seed: Int) -> List<(Int, Lie)> {
 }
 
 test "filings go in the window of their time, and ties go by filing number" {
-  for server in run(steady([99, 10, 98, 10, 350])).servers {
-    expect server.pages() == [[(11, 2), (11, 4), (99, 3)], [(100, 1)], [], [(351, 5)]]
+  for register in run(steady([99, 10, 98, 10, 350])).honest_registers() {
+    expect pages_in(register) == [[(11, 2), (11, 4), (99, 3)], [(100, 1)], [], [(351, 5)]]
   }
 }
 
 test "with skewed clocks, a filing gets the middle time" {
-  for server in run(Scenario { ..steady([10]), clock_offsets: [40, 0, 7, 7] }).servers {
-    expect server.pages() == [[(18, 1)]]
+  for register in run(Scenario { ..steady([10]), clock_offsets: [40, 0, 7, 7] })
+      .honest_registers() {
+    expect pages_in(register) == [[(18, 1)]]
   }
 }
 
 test "a filing is stamped and entered for its own subject" {
   filings = [Filing { sent_at: 10, subject: "lot7" }, Filing { sent_at: 20 }]
-  for server in run(Scenario { ..steady([]), filings }).servers {
-    positions = server.register.decisions[0].statement.page.positions
+  for register in run(Scenario { ..steady([]), filings }).honest_registers() {
+    positions = register.decisions[0].statement.page.positions
     expect positions.map(signed => signed.statement.request.subject)
       == filings.map(filing => filing.subject)
   }
@@ -94,7 +61,7 @@ test "no lie moves a filing, when the honest clocks agree" {
   simulation = run(Scenario { ..steady([20, 10, 10]), lie, liar: each(1..=4) })
   expect (simulation.liar.lies_told > 0) == (lie is not :honest)
   for register in simulation.honest_registers() {
-    expect register.places()[0].map(place => (place.time, place.filing))
+    expect places_in(register)[0].map(place => (place.time, place.filing))
       == [(11, 2), (11, 3), (21, 1)]
   }
 }
@@ -102,13 +69,13 @@ test "no lie moves a filing, when the honest clocks agree" {
 test "a false stamp can move a filing as far as an honest clock, and no further" {
   (lie, time) = each((Lie.backdate, 11), (Lie.postdate, 51))
   simulation = run(Scenario { ..steady([10]), clock_offsets: [20, 0, 40, 20], lie })
-  expect simulation.servers[1].pages() == [[(time, 1)]]
+  expect pages_in(simulation.honest_registers()[0]) == [[(time, 1)]]
 }
 
 test "a shop gets the middle of the earliest clocks, where another filer gets the first to answer" {
   filings = [Filing { sent_at: 10 }, Filing { sent_at: 10, subject: "a", cheat: :shop }]
   simulation = run(Scenario { ..steady([]), filings, clock_offsets: [40, 30, 20, 10] })
-  expect simulation.servers[0].pages() == [[(31, 2), (41, 1)]]
+  expect pages_in(simulation.honest_registers()[0]) == [[(31, 2), (41, 1)]]
 }
 
 // The count is from before there was a `favor`.
@@ -165,28 +132,6 @@ test "the audit counts the acknowledgments that are sent, and not those that the
   expect simulation.broken_rules() == [:not_left_out]
 }
 
-// Short windows, and too little grace for the delays and clocks, so that filings come late.
-fn rough(seed: Int, lie: Lie) -> Scenario {
-  var rng = random.new(seed)
-  servers = rng.between(4, 7)
-  scenario = Scenario {
-    charter: Charter { servers, window_length: rng.between(50, 150) },
-    filings: List.filled_by(12, _ => Filing { sent_at: rng.below(300) }),
-    clock_offsets: List.filled_by(servers, _ => rng.below(60)),
-    skew: 59,
-    grace: rng.between(20, 60),
-    max_delay: rng.between(1, 20),
-    loss: rng.below(55),
-    patience: 60_000,
-    liar: rng.between(1, servers),
-    lie,
-    seed,
-  }
-
-  // With this much loss and a silent liar, an unlucky filing can be late for minutes on end.
-  if scenario.loss >= 45 { Scenario { ..scenario, patience: 1_000_000 } } else { scenario }
-}
-
 test "on a rough network, every filing is entered once, where its filer was told" (
   seed: Int,
   lie: Lie,
@@ -197,7 +142,7 @@ test "on a rough network, every filing is entered once, where its filer was told
   told = simulation.owners.filter_map(owner => owner.filer.final_place())
   expect told.size == 12
   for register in simulation.honest_registers() {
-    expect register.places().flat_map(page => page)
+    expect places_in(register).flat_map(page => page)
       == told.sorted_by(place => (place.time, place.filing))
   }
 }
@@ -246,14 +191,18 @@ fn wild_message(key: SigningKey, filings: [Filing], edit rng: Rng) -> Message {
   messages[rng.below(messages.size)]
 }
 
-fn Simulation.add_wild_messages(edit self) {
-  var rng = rng_for(:wild_messages, @scenario.seed)
+// The liar also sends 600 random messages. The scenario has to have 12 filings.
+pub fn run_with_wild_liar(scenario: Scenario) -> Simulation {
+  var simulation = Simulation(scenario), rng = rng_for(:wild_messages, scenario.seed)
   for _ in 0..600 {
-    parties = [Party.server(rng.between(1, @scenario.charter.servers)), :filer(rng.between(1, 12))]
+    parties = [Party.server(rng.between(1, scenario.charter.servers)), :filer(rng.between(1, 12))]
     to = parties[rng.below(2)]
-    message = wild_message(server_key(@scenario.liar), @scenario.filings, edit rng)
-    @network.schedule(rng.below(600), :delivery(Envelope { to, message }))
+    message = wild_message(server_key(scenario.liar), scenario.filings, edit rng)
+    simulation.network.schedule(rng.below(600), :delivery(Envelope { to, message }))
   }
+
+  simulation.play()
+  simulation
 }
 
 // With no loss, this is the least grace that covers the skew and a filing's three trips.
@@ -264,13 +213,11 @@ test "a liar that also sends whatever it likes can't cost a filing its first att
   base = rough(seed, if lie is :honest { :mixed } else { lie })
   skew = (base.clock_offsets.max() else 0) - (base.clock_offsets.min() else 0)
   grace = skew + 3 * base.max_delay
-  var simulation = Simulation(Scenario { ..base, loss: 0, grace, patience: 60_000 })
-  simulation.add_wild_messages()
-  simulation.play()
+  simulation = run_with_wild_liar(Scenario { ..base, loss: 0, grace, patience: 60_000 })
   expect_clean_finish(simulation)
   expect simulation.owners.all(owner => owner.filer.request.attempt == 1)
   for register in simulation.honest_registers() {
-    expect register.places().sum(page => page.size) == 12
+    expect places_in(register).sum(page => page.size) == 12
   }
 }
 
@@ -333,21 +280,7 @@ test "a swap starts again as soon as its window is decided, and takes no work to
   simulation = run(Scenario { ..steady([]), charter, filings, patience: 3 * window_length })
   expect_clean_finish(simulation)
   time = window_length + 57
-  expect simulation.servers[0].pages() == [[], [(time, 1), (time, 2), (time, 3)]]
-}
-
-// A rough network with rivals, half of whom cheat. Some cheats file twice, so it gets twice as
-// long.
-fn contested(seed: Int, lie: Lie) -> Scenario {
-  base = rough(seed, lie)
-  var rng = rng_for(:rivals, seed)
-  subjects: List<Subject> = ["a", "b", "c", "d", "e"]
-  filings = base.filings.map(filing => {
-    subject = subjects.get(rng.below(6)) else return filing
-    Filing { ..filing, subject, cheat: Cheat.all.get(rng.below(6)) }
-  })
-
-  Scenario { ..base, filings, patience: 2 * base.patience }
+  expect pages_in(simulation.honest_registers()[0]) == [[], [(time, 1), (time, 2), (time, 3)]]
 }
 
 // A slow model of the awards, from the ticket's words.
@@ -429,7 +362,7 @@ table Race | max_distance: Distance | max_loss: Percent | spare_grace: Int {
 fn race(kind: Race, seed: Int, lie: Lie) -> Scenario {
   var rng = rng_for(:race, seed)
   (servers, skew, max_delay) = (rng.between(4, 7), rng.below(6), rng.between(1, 4))
-  Scenario {
+  scenario = Scenario {
     charter: Charter { servers, window_length: rng.between(50, 150) },
     filings: List.filled_by(12, i => Filing {
       sent_at: 45 * (i / 2) + rng.below(2 * (skew + max_delay)),
@@ -445,14 +378,14 @@ fn race(kind: Race, seed: Int, lie: Lie) -> Scenario {
     liar: rng.between(1, servers),
     lie,
     seed,
-  }.scattered(kind.max_distance)
+  }
+
+  scattered(scenario, kind.max_distance)
 }
 
 // Each win over a rival, and whether the winner was really sent before them all.
 fn contests(scenario: Scenario, is_liar_wild: Bool = false) -> List<(Verdict, Bool)> {
-  var simulation = Simulation(scenario)
-  if is_liar_wild { simulation.add_wild_messages() }
-  simulation.play()
+  simulation = if is_liar_wild { run_with_wild_liar(scenario) } else { run(scenario) }
   expect_clean_finish(simulation)
   awards = scenario.awards(Queue.of(simulation.honest_registers()[0].entries()))
   awards.filter_map(award => award.win).map(win => {
@@ -511,7 +444,7 @@ test "a far filer's stamps are later by its distance, whether or not it cheats" 
     Filing { sent_at: 20 },
   ]
   simulation = run(Scenario { ..steady([]), filings, distances: far([(1, 30)]) })
-  expect simulation.servers[0].pages()[0] == [(21, 2), (41, 1)]
+  expect pages_in(simulation.honest_registers()[0])[0] == [(21, 2), (41, 1)]
 }
 
 // Each trip takes 40 ms. It's stamped at 90, and its lock comes at 170, after that window has been
@@ -520,7 +453,7 @@ test "a far filer that misses its window starts again, from as far away" {
   simulation = run(Scenario { ..steady([50]), distances: far([(1, 39)]) })
   expect_clean_finish(simulation)
   expect simulation.owners[0].filer.request.attempt == 2
-  expect simulation.servers[0].pages() == [[], [], [(250, 1)]]
+  expect pages_in(simulation.honest_registers()[0]) == [[], [], [(250, 1)]]
 }
 
 test "a far filer asks again as often as any other" {
@@ -536,24 +469,14 @@ test "a far filer asks again as often as any other" {
   expect beats == [10, 13, 16, 19]
 }
 
-// Places about half of the filers up to this far away.
-fn Scenario.scattered(self, furthest: Distance) -> Scenario {
-  var rng = rng_for(:distances, @seed), distances = Distances {}
-  for filing in 1..=@filings.size {
-    if rng.below(2) == 0 { distances.by_filing[filing] = rng.between(0, furthest) }
-  }
-
-  Scenario { ..self, distances }
-}
-
 test "far filers on a rough network have fair times and keep their places, if they get in" (
   seed: Int,
   lie: Lie,
 ) {
-  simulation = run(Scenario { ..contested(seed, lie).scattered(80), patience: 1500 })
+  simulation = run(Scenario { ..scattered(contested(seed, lie), 80), patience: 1500 })
   expect simulation.broken_rules().is_empty()
   for register in simulation.honest_registers() {
-    pages = register.places()
+    pages = places_in(register)
     for place in simulation.owners.flat_map(owner => owner.final_places()) {
       page = pages.get(simulation.scenario.charter.window_of(place.time)) else continue
       expect page.has(place)
@@ -565,7 +488,7 @@ test "with no loss, grace for a distance each way gets a far filer a receipt at 
   seed: Int,
   lie: Lie,
 ) {
-  base = rough(seed, lie).scattered(80)
+  base = scattered(rough(seed, lie), 80)
   simulation = run(Scenario { ..base, loss: 0, grace: base.skew + 3 * base.max_delay + 2 * 80 })
   expect_clean_finish(simulation)
   expect_receipts_at_first_attempt(simulation)
@@ -605,10 +528,10 @@ test "with no loss and just enough grace, no honest filer or shop misses its win
 }
 
 // A server that's asked again gives the same time.
-fn Simulation.stamp_again(edit self, server: Int, request: Request) -> Int {
+pub fn stamp_again(edit simulation: Simulation, server: Int, request: Request) -> Int {
   var outbox = Outbox {}
   asking = Message.request(filer_key(request.filing).sign(request))
-  @servers[server - 1].on_message(asking, @clock(server), edit outbox)
+  simulation.servers[server - 1].on_message(asking, simulation.clock(server), edit outbox)
   :stamp(stamp) = outbox.envelopes[0].message else panic("it sent no stamp")
   stamp.statement.time
 }
@@ -618,7 +541,7 @@ test "with no loss, a far shop passes over no honest server's earlier stamp, at 
   seed: Int,
   lie: Lie,
 ) {
-  base = rough(seed, lie).scattered(40)
+  base = scattered(rough(seed, lie), 40)
   filings = base.filings.map(filing => Filing { ..filing, subject: "a", cheat: :shop })
   var simulation = run(Scenario { ..base, filings, loss: 0, patience: 1500 })
   for decision in simulation.honest_registers()[0].decisions {
@@ -628,7 +551,7 @@ test "with no loss, a far shop passes over no honest server's earlier stamp, at 
       for server in 1..=base.charter.servers {
         if not simulation.is_honest(:server(server)) { continue }
         expect stamps.any(stamp => stamp.signer == :server(server))
-          or simulation.stamp_again(server, request) >= stamps[stamps.size - 1].statement.time
+          or stamp_again(edit simulation, server, request) >= stamps[stamps.size - 1].statement.time
       }
     }
   }
@@ -646,7 +569,8 @@ test "a far swap's repeats are already on their way when its window is decided" 
   })
 
   expect_clean_finish(simulation)
-  expect simulation.servers[0].pages() == [[], [(window_length + 57 + 2 * distance, 1)]]
+  expect pages_in(simulation.honest_registers()[0])
+    == [[], [(window_length + 57 + 2 * distance, 1)]]
 }
 
 // This is what `clear_winner_was_sent_first` assumes of the simulator.
