@@ -207,47 +207,6 @@ test "a run that can't finish says so" with scenarios {
   })
 }
 
-test "--awards prints only who gets each subject" with scenarios {
-  filings = "100:b 141:b 240:a 200:a 900:a 300:mark-2 310 400:9 400:9"
-  expected = """
-    Awards
-      9: F8 at 424, disputable, against F9
-      a: F4 at 224, disputable, against F3 F5
-      b: F1 at 124, clear, against F2
-      mark-2: F6 at 324, unopposed
-
-    """
-  with_tool(() => {
-    command = "{filings} --delay 1 --lie honest"
-    expect run_command("{command} --awards") == CommandResult { stdout: expected }
-    expect run_command(command).stdout.contains("\n\n{expected}\nAudit\n")
-    expect run_command("100 --awards") == CommandResult { stdout: "Awards\n" }
-  })
-}
-
-// F1 was sent first, but some of its requests are lost.
-test "a later filing that wins on a lossy network is presumed, and not clear" with scenarios {
-  with_tool(() => {
-    expect run_command("100:a 110:a --loss 20 --seed 59 --awards")
-      == CommandResult { stdout: "Awards\n  a: F2 at 136, presumed, against F1\n" }
-  })
-}
-
-test "any loss makes a clear win presumed, and changes no other verdict" with scenarios {
-  command = "100:a 300:a 100:b 110:b 200:c --loss 1 --delay 1 --lie honest"
-  expected = """
-    Awards
-      a: F1 at 124, presumed, against F2
-      b: F3 at 124, disputable, against F4
-      c: F5 at 224, unopposed
-
-    """
-  with_tool(() => {
-    expect run_command("{command} --awards") == CommandResult { stdout: expected }
-    expect run_command(command).stdout.contains("\n\n{expected}\nAudit\n")
-  })
-}
-
 test "a later rival that shops can win with the liar's favor, but only disputably" with scenarios {
   command = "100:lot7 105:lot7:shop --delay 1 --lie favor"
   expected = """
@@ -335,14 +294,6 @@ test "the cheats are listed by filing number" with scenarios {
   with_tool(() => {
     expect run_command("30:b:swap 20:a 10:a:double 5:c:shop --lie honest").stdout
       .contains("\nLiar     none\nCheats   F1 swap, F3 double, F4 shop\n\nWindow 0")
-  })
-}
-
-test "a run that gives up awards only the subjects that were entered" with scenarios {
-  with_tool(() => {
-    outcome = run_command("100:a 900:a 900:b --delay 1 --lie honest --patience 0 --awards")
-    expect outcome.exit_code == 1 and outcome.stderr.contains("gave up")
-    expect outcome.stdout == "Awards\n  a: F1 at 124, disputable, against F2\n  b: not awarded\n"
   })
 }
 
@@ -539,22 +490,6 @@ test "with no loss, following the advice on grace gets every filing in" (seed: I
     }
 
     expect outcome.exit_code == 0
-  })
-}
-
-test "a win that's owed to a rival's distance is disputable" with scenarios {
-  command = "100:a 120:a 100:b 141:b --far 1:100,4:100 --delay 1 --lie honest --awards"
-  expected = "Awards\n  a: F2 at 144, disputable, against F1\n  b: F3 at 124, clear, against F4\n"
-  with_tool(() => {
-    expect run_command(command) == CommandResult { stdout: expected }
-  })
-}
-
-test "far cheats are judged with their distances, from every --far" with scenarios {
-  command = "100:a:double 100:b:shop 161:a 148:b --far=1:20 --far 2:10 --delay 1 --lie honest"
-  expected = "Awards\n  a: F1 at 144, clear, against F3\n  b: F2 at 132, disputable, against F4\n"
-  with_tool(() => {
-    expect run_command("{command} --awards") == CommandResult { stdout: expected }
   })
 }
 

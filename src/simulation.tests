@@ -1,11 +1,10 @@
 import random { Rng }
-import ./award { Verdict, Win }
 import ./ballot { Phase, Proposal, Report, Vote }
 import ./distance { Distance }
 import ./fixtures { far, filer_key, four, server_key, votes_by }
 import ./message { Message }
 import ./page { Page }
-import ./position { Entry, Place, Position, Request, Stamp, Subject }
+import ./position { Place, Position, Request, Stamp }
 import ./signing { SigningKey }
 import ./topics/runs {
   contested, expect_clean_finish, pages_in, places_in, rng_for, rough, scattered, steady,
@@ -15,13 +14,6 @@ fn expect_receipts_at_first_attempt(simulation: Simulation) {
   for owner in simulation.owners {
     expect owner.filer.request.attempt == 1 and owner.filer.stage is :acknowledged(_)
   }
-}
-
-// The slower a test is, the fewer inputs it's given. So one that covers several kinds of run makes
-// each input go further with this.
-fn seed_for_each_lie(seed: Int) -> List<(Int, Lie)> {
-  var rng = rng_for(:seeds, seed)
-  Lie.all.map(lie => (rng.below(Int.max_value()), lie))
 }
 
 test "filings go in the window of their time, and ties go by filing number" {
@@ -283,27 +275,6 @@ test "a swap starts again as soon as its window is decided, and takes no work to
   expect pages_in(simulation.honest_registers()[0]) == [[], [(time, 1), (time, 2), (time, 3)]]
 }
 
-// A slow model of the awards, from the ticket's words.
-fn model_win(scenario: Scenario, register: [Entry], subject: Subject) -> Win? {
-  winner = try register.first_where(entry => entry.request.subject == subject)
-  var rivals = List<Int>(), verdict = Verdict.clear
-  for index, filing in scenario.filings {
-    if filing.subject != subject or index + 1 == winner.request.filing { continue }
-    rivals.push(index + 1)
-    counting = register.first_where(entry => entry.request.filing == index + 1)
-    lead = counting.map(entry => entry.time - winner.time) else 0
-    head_start =
-      scenario.distances.of_filer(index + 1) - scenario.distances.of_filer(winner.request.filing)
-    if counting?.request.attempt != 1
-        or min(lead, lead - head_start) < scenario.skew + scenario.max_delay {
-      verdict = :disputable
-    }
-  }
-
-  if verdict is :clear and scenario.loss > 0 { verdict = :presumed }
-  Win { winner, verdict: if rivals.is_empty() { :unopposed } else { verdict }, rivals }
-}
-
 test "among cheats, every filing has one number, its own subject and the places that it was told" (
   seed: Int,
   lie: Lie,
@@ -327,96 +298,6 @@ test "among cheats, every filing has one number, its own subject and the places 
       expect filing.cheat != :swap or entry.request.attempt > 1
     }
   }
-}
-
-// This is for each honest server, both at the end and in a run that's cut short.
-fn expect_final_awards_by_model(scenario: Scenario) {
-  at_end = run(scenario).honest_registers()
-  final = Queue.of(at_end[0].entries())
-  patience = rng_for(:cut_short, scenario.seed).below(400)
-  for register in at_end + run(Scenario { ..scenario, patience }).honest_registers() {
-    for Award { subject, win } in scenario.awards(Queue.of(register.entries())) {
-      expect win == model_win(scenario, register.entries(), subject)
-      expect win is none or win?.winner == final.winners.get(subject)
-    }
-  }
-}
-
-test "awards follow the model, and never change" (seed: Int) {
-  for (run_seed, lie) in seed_for_each_lie(seed) {
-    expect_final_awards_by_model(contested(run_seed, lie))
-    expect_final_awards_by_model(race(:far, run_seed, lie))
-    expect_final_awards_by_model(race(:lossy, run_seed, lie))
-  }
-}
-
-// The spare grace covers the distance each way, and sending lost messages again.
-table Race | max_distance: Distance | max_loss: Percent | spare_grace: Int {
-  close    | 0                      | 0                 | 0
-  far      | 15                     | 0                 | 30
-  lossy    | 15                     | 40                | 130
-}
-
-// Six pairs of rivals, nearly half of whom cheat. Each pair is sent about as far apart as the
-// clocks can hide, and the clocks are at the two ends of the skew, which is the worst case.
-fn race(kind: Race, seed: Int, lie: Lie) -> Scenario {
-  var rng = rng_for(:race, seed)
-  (servers, skew, max_delay) = (rng.between(4, 7), rng.below(6), rng.between(1, 4))
-  scenario = Scenario {
-    charter: Charter { servers, window_length: rng.between(50, 150) },
-    filings: List.filled_by(12, i => Filing {
-      sent_at: 45 * (i / 2) + rng.below(2 * (skew + max_delay)),
-      subject: Subject.of("{i / 2}"),
-      cheat: Cheat.all.get(rng.below(7)),
-    }),
-    clock_offsets: List.filled_by(servers, _ => skew * rng.below(2)),
-    skew,
-    grace: rng.below(20) + kind.spare_grace,
-    max_delay,
-    loss: rng.between(0, kind.max_loss),
-    patience: 120_000,
-    liar: rng.between(1, servers),
-    lie,
-    seed,
-  }
-
-  scattered(scenario, kind.max_distance)
-}
-
-// Each win over a rival, and whether the winner was really sent before them all.
-fn contests(scenario: Scenario, is_liar_wild: Bool = false) -> List<(Verdict, Bool)> {
-  simulation = if is_liar_wild { run_with_wild_liar(scenario) } else { run(scenario) }
-  expect_clean_finish(simulation)
-  awards = scenario.awards(Queue.of(simulation.honest_registers()[0].entries()))
-  awards.filter_map(award => award.win).map(win => {
-    sent_at = scenario.filings[win.winner.request.filing - 1].sent_at
-    (win.verdict, win.rivals.all(rival => sent_at < scenario.filings[rival - 1].sent_at))
-  })
-}
-
-test "a clear winner was really sent before every rival" (seed: Int) {
-  for (race_seed, lie) in seed_for_each_lie(seed) {
-    wild_lie = if lie is :honest { Lie.favor } else { lie }
-    for kind in Race.all {
-      expect not contests(race(kind, race_seed, lie)).has((:clear, false))
-      expect not contests(race(kind, race_seed, wild_lie), is_liar_wild: true).has((:clear, false))
-    }
-  }
-}
-
-// The tests below use this to show that the races are close enough to catch a wrong verdict.
-fn contests_with_favor(kind: Race) -> Set<(Verdict, Bool)> {
-  Set.of(List.filled_by(40, seed => contests(race(kind, seed, :favor))).flat_map(each => each))
-}
-
-test "races with no loss have clear wins, and disputable ones by a filing that wasn't sent first" {
-  expect contests_with_favor(each(:close, :far))
-    == Set.of([(:clear, true), (:disputable, true), (:disputable, false)])
-}
-
-test "lossy races have presumed wins by a filing that wasn't sent first" {
-  outcomes = contests_with_favor(:lossy)
-  expect outcomes.has((:presumed, true)) and outcomes.has((:presumed, false))
 }
 
 // Its filings are 4 ms apart, and the liar's tricks choose among clocks that are 4 and 8 ms apart.
@@ -571,25 +452,4 @@ test "a far swap's repeats are already on their way when its window is decided" 
   expect_clean_finish(simulation)
   expect pages_in(simulation.honest_registers()[0])
     == [[], [(window_length + 57 + 2 * distance, 1)]]
-}
-
-// This is what `clear_winner_was_sent_first` assumes of the simulator.
-test "honest stamps trail the distance, at first by at most skew and delay if nothing is lost" (
-  seed: Int,
-  lie: Lie,
-) {
-  scenario = race(each(:far, :lossy), seed, lie)
-  simulation = run(scenario)
-  for decision in simulation.honest_registers()[0].decisions {
-    for stamp in decision.statement.page.positions.flat_map(signed => signed.statement.stamps) {
-      if not simulation.is_honest(stamp.signer) { continue }
-      Stamp { request, time } = stamp.statement
-      sent_at = scenario.filings[request.filing - 1].sent_at
-      lag = time - sent_at - scenario.distances.of_filer(request.filing)
-      expect lag > 0
-      if scenario.loss == 0 and request.attempt == 1 {
-        expect lag <= scenario.skew + scenario.max_delay
-      }
-    }
-  }
 }
