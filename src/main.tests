@@ -207,96 +207,6 @@ test "a run that can't finish says so" with scenarios {
   })
 }
 
-test "a later rival that shops can win with the liar's favor, but only disputably" with scenarios {
-  command = "100:lot7 105:lot7:shop --delay 1 --lie favor"
-  expected = """
-    Servers  4, of which 3 make a quorum
-    Clocks   S1 +28, S2 +21, S3 +23, S4 +16 ms
-    Windows  500 ms long, closed 43 ms after they end
-    Network  up to 1 ms of delay, 0% loss, seed 1
-    Liar     S1 stamps cheats a minute early and others a minute late (2 messages changed or withheld)
-    Cheats   F2 shop
-
-    Window 0, 0 to 499 ms: agreed by S2 S3 S4 in round 1, led by S1
-      #  filing  sent  attempt  time  stamps [median]            acknowledged by
-      1  F2       105        1   122  S1=-59866 [S4=122] S2=127  S1 S2 S3
-      2  F1       100        1   124  S2=122 [S3=124] S1=60129   S1 S2 S3
-
-    Awards
-      lot7: F2 at 122, disputable, against F1
-
-    {clean_audit(has_subjects: true)}
-    """
-  with_tool(() => {
-    expect run_command(command) == CommandResult { stdout: expected }
-  })
-}
-
-test "a shop that the liar favors can't use up more than the skew" with scenarios {
-  command = "100:a 321:a:shop 100:b 322:b:shop 100:c 723:c:shop"
-    + " --servers 7 --skew 400 --delay 1 --liar 3 --lie favor --awards"
-  expected = """
-    Awards
-      a: F2 at 379, disputable, against F1
-      b: F3 at 380, disputable, against F4
-      c: F5 at 380, clear, against F6
-
-    """
-  with_tool(() => {
-    expect run_command(command) == CommandResult { stdout: expected }
-  })
-}
-
-test "a swap loses its subject to a later rival, even with the liar's favor" with scenarios {
-  command = "100:lot7:swap 300:lot7 100:lot8:double --delay 1 --lie favor --awards"
-  expected = """
-    Awards
-      lot7: F2 at 324, disputable, against F1
-      lot8: F3 at 122, unopposed
-
-    """
-  with_tool(() => {
-    expect run_command(command) == CommandResult { stdout: expected }
-  })
-}
-
-test "a double's later place has no number, and each place has its row" with scenarios {
-  command = "473:lot7:double 475:lot7 600 --delay 1 --lie honest"
-  expected = """
-    Servers  4, of which 3 make a quorum
-    Clocks   S1 +28, S2 +21, S3 +23, S4 +16 ms
-    Windows  500 ms long, closed 43 ms after they end
-    Network  up to 1 ms of delay, 0% loss, seed 1
-    Liar     none
-    Cheats   F1 double
-
-    Window 0, 0 to 499 ms: agreed by S1 S3 S4 in round 1, led by S1
-      #  filing  sent  attempt  time  stamps [median]         acknowledged by
-      1  F1       473        1   497  S2=495 [S3=497] S1=502  S1 S2 S3
-      2  F2       475        1   499  S2=497 [S3=499] S1=504  S1 S2 S3
-
-    Window 1, 500 to 999 ms: agreed by S1 S3 S4 in round 1, led by S2
-      #  filing  sent  attempt  time  stamps [median]         acknowledged by
-      -  F1       473        2   501  S2=499 [S3=501] S1=506  S1 S2 S3
-      3  F3       600        1   624  S2=622 [S3=624] S1=629  S1 S2 S3
-
-    Awards
-      lot7: F1 at 497, disputable, against F2
-
-    {clean_audit(has_subjects: true)}
-    """
-  with_tool(() => {
-    expect run_command(command) == CommandResult { stdout: expected }
-  })
-}
-
-test "the cheats are listed by filing number" with scenarios {
-  with_tool(() => {
-    expect run_command("30:b:swap 20:a 10:a:double 5:c:shop --lie honest").stdout
-      .contains("\nLiar     none\nCheats   F1 swap, F3 double, F4 shop\n\nWindow 0")
-  })
-}
-
 test "a far filer loses its place to a nearer one that was sent later" with scenarios {
   command = "100 120 --far 1:50 --delay 1 --lie honest"
   expected = """

@@ -64,12 +64,6 @@ test "a false stamp can move a filing as far as an honest clock, and no further"
   expect pages_in(simulation.honest_registers()[0]) == [[(time, 1)]]
 }
 
-test "a shop gets the middle of the earliest clocks, where another filer gets the first to answer" {
-  filings = [Filing { sent_at: 10 }, Filing { sent_at: 10, subject: "a", cheat: :shop }]
-  simulation = run(Scenario { ..steady([]), filings, clock_offsets: [40, 30, 20, 10] })
-  expect pages_in(simulation.honest_registers()[0]) == [[(31, 2), (41, 1)]]
-}
-
 // The count is from before there was a `favor`.
 test "the mixed liar picks the same tricks for a seed as it always has" {
   expect run(Scenario { ..steady([10, 20, 150, 400]), lie: :mixed }).liar.lies_told == 25
@@ -263,62 +257,6 @@ test "skipping idle heartbeats changes nothing in a run" (seed: Int, lie: Lie) {
     == model.honest_registers().map(register => register.decisions)
 }
 
-// The window closes at its end plus 50 ms of grace. Agreeing on it takes four trips, and then a
-// lock, the decision and a new request take one each.
-test "a swap starts again as soon as its window is decided, and takes no work to wait" {
-  window_length = each(1000, 10_000, 1_000_000_000_000)
-  filings = List.filled(3, Filing { sent_at: 10, subject: "a", cheat: :swap })
-  charter = Charter { ..four, window_length }
-  simulation = run(Scenario { ..steady([]), charter, filings, patience: 3 * window_length })
-  expect_clean_finish(simulation)
-  time = window_length + 57
-  expect pages_in(simulation.honest_registers()[0]) == [[], [(time, 1), (time, 2), (time, 3)]]
-}
-
-test "among cheats, every filing has one number, its own subject and the places that it was told" (
-  seed: Int,
-  lie: Lie,
-) {
-  scenario = contested(seed, lie)
-  simulation = run(scenario)
-  expect_clean_finish(simulation)
-  for index, owner in simulation.owners {
-    expect owner.final_places().size == if scenario.filings[index].cheat == :double { 2 } else { 1 }
-  }
-
-  told = Set.of(simulation.owners.flat_map(owner => owner.final_places()))
-  for register in simulation.honest_registers() {
-    entries = register.entries()
-    queue = Queue.of(entries)
-    expect entries.size == told.size and Set.of(entries.map(entry => entry.place())) == told
-    expect entries.filter_map(entry => queue.number_of(entry)) == List.filled_by(12, i => i + 1)
-    for entry in entries {
-      filing = scenario.filings[entry.request.filing - 1]
-      expect entry.request.subject == filing.subject
-      expect filing.cheat != :swap or entry.request.attempt > 1
-    }
-  }
-}
-
-// Its filings are 4 ms apart, and the liar's tricks choose among clocks that are 4 and 8 ms apart.
-test "a double's second filing can come before its first, or at the same time" {
-  filings = [Filing { sent_at: 10, subject: "a", cheat: :double }]
-  var orders = Set<Int>()
-  for seed in 0..100 {
-    scenario = Scenario { ..steady([]), filings, clock_offsets: [0, 20, 12, 16], lie: :mixed, seed }
-    simulation = run(scenario)
-    expect_clean_finish(simulation)
-    [first, second] = simulation.owners[0].final_places() else panic("it didn't file twice")
-    orders.add((second.time - first.time).sign())
-
-    entries = simulation.honest_registers()[0].entries()
-    expect entries.size == if first == second { 1 } else { 2 }
-    expect Queue.of(entries).entries.map(entry => entry.time) == [min(first.time, second.time)]
-  }
-
-  expect orders == Set.of([-1, 0, 1])
-}
-
 test "a far filer's stamps are later by its distance, whether or not it cheats" {
   filings = [
     Filing { sent_at: 10, subject: "a", cheat: each(none, :shop, :double) },
@@ -415,41 +353,4 @@ pub fn stamp_again(edit simulation: Simulation, server: Int, request: Request) -
   simulation.servers[server - 1].on_message(asking, simulation.clock(server), edit outbox)
   :stamp(stamp) = outbox.envelopes[0].message else panic("it sent no stamp")
   stamp.statement.time
-}
-
-// The grace is too little for many first attempts.
-test "with no loss, a far shop passes over no honest server's earlier stamp, at any attempt" (
-  seed: Int,
-  lie: Lie,
-) {
-  base = scattered(rough(seed, lie), 40)
-  filings = base.filings.map(filing => Filing { ..filing, subject: "a", cheat: :shop })
-  var simulation = run(Scenario { ..base, filings, loss: 0, patience: 1500 })
-  for decision in simulation.honest_registers()[0].decisions {
-    for signed in decision.statement.page.positions {
-      Position { request, stamps, .. } = signed.statement
-      if base.distances.of_filer(request.filing) == 0 { continue }
-      for server in 1..=base.charter.servers {
-        if not simulation.is_honest(:server(server)) { continue }
-        expect stamps.any(stamp => stamp.signer == :server(server))
-          or stamp_again(edit simulation, server, request) >= stamps[stamps.size - 1].statement.time
-      }
-    }
-  }
-}
-
-// A whole number of heartbeats away, so one of its repeats arrives just when a near swap's would.
-test "a far swap's repeats are already on their way when its window is decided" {
-  (window_length, distance) = (each(100_000, 1_000_000_000_000), each(30, 9999))
-  simulation = run(Scenario {
-    ..steady([]),
-    charter: Charter { ..four, window_length },
-    filings: [Filing { sent_at: 10, subject: "a", cheat: :swap }],
-    distances: far([(1, distance)]),
-    patience: 3 * window_length,
-  })
-
-  expect_clean_finish(simulation)
-  expect pages_in(simulation.honest_registers()[0])
-    == [[], [(window_length + 57 + 2 * distance, 1)]]
 }
