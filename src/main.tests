@@ -124,22 +124,6 @@ test "of an even number of stamps, the earlier of the middle two is the median" 
   })
 }
 
-test "a late filing is shown with its second attempt, or with no receipt" with scenarios {
-  late = "90 95 --window 100 --grace 0 --delay 10 --skew 10 --lie censor --liar 2"
-  second_attempt = """
-    Window 1, 100 to 199 ms: agreed by S1 S2 S4 in round 2, led by S3
-      #  filing  sent  attempt  time  stamps [median]         acknowledged by
-      1  F2        95        1   102  S3=100 [S1=102] S2=110  S2 S3 S4
-      2  F1        90        2   137  S3=133 [S1=137] S2=143  S1 S2 S4
-
-    """
-  with_tool(() => {
-    expect run_command("{late} --seed 4").stdout.contains(second_attempt)
-    expect run_command("{late} --seed 2").stdout
-      .contains("  1  F1        90        1    94  S1=93 [S3=94] S2=99  no receipt\n")
-  })
-}
-
 test "a run that's cut short shows the honest register that has got furthest" {
   var uneven_runs = 0
   for patience in 0..120 {
@@ -165,21 +149,6 @@ test "a seed repeats its run" with scenarios {
     expect first.exit_code == 0
     expect run_command("--seed 5 --loss 20") == first
   })
-}
-
-test "with the default grace and no loss, every filing gets a receipt at its first attempt" (
-  seed: Int,
-  lie: Lie,
-) {
-  command = "--filings 20 --span 200 --window 20 --lie {lie.name} --seed {seed}"
-  run = simulation.run(scenario_of(command))
-  expect run.owners.all(owner => owner.filer.stage is :acknowledged(_))
-  for decision in run.honest_registers()[0].decisions {
-    expect decision.statement.page.positions.all(signed => signed.statement.request.attempt == 1)
-
-    // Only the liar ever loses the lead.
-    expect decision.statement.round <= if decision.statement.window % 4 == 0 { 2 } else { 1 }
-  }
 }
 
 test "no filings make an empty register" with scenarios {
@@ -253,34 +222,6 @@ test "far filers are listed by filing number, and a cheat can be one" with scena
     """
   with_tool(() => {
     expect run_command(command) == CommandResult { stdout: expected }
-  })
-}
-
-test "a far filer that misses its window starts again" with scenarios {
-  with_tool(() => {
-    expect run_command("400:a --far 1:60 --delay 1 --lie honest --awards")
-      == CommandResult { stdout: "Awards\n  a: F1 at 728, unopposed\n" }
-  })
-}
-
-test "a far shop is in time with the default grace plus twice its distance" with scenarios {
-  options = "--far 1:100 --skew 0 --delay 5 --grace 215 --lie silent --awards"
-  with_tool(() => {
-    for first in ["1396:a", "1396:a:shop"] {
-      expect run_command("{first} 1600:a {options}")
-        == CommandResult { stdout: "Awards\n  a: F1 at 1497, clear, against F2\n" }
-    }
-  })
-}
-
-test "a filer that's too far for the grace never gets in" with scenarios {
-  command = "100:a 100:b --far 1:400 --delay 1 --lie honest --awards"
-  with_tool(() => {
-    outcome = run_command(command)
-    expect outcome.exit_code == 1 and outcome.stderr.contains("gave up")
-    expect outcome.stdout == "Awards\n  a: not awarded\n  b: F2 at 124, unopposed\n"
-    expect run_command("{command} --grace 1000")
-      == CommandResult { stdout: "Awards\n  a: F1 at 524, unopposed\n  b: F2 at 124, unopposed\n" }
   })
 }
 

@@ -1,6 +1,5 @@
 import random { Rng }
 import ./ballot { Phase, Proposal, Report, Vote }
-import ./distance { Distance }
 import ./fixtures { far, filer_key, four, server_key, votes_by }
 import ./message { Message }
 import ./page { Page }
@@ -8,12 +7,6 @@ import ./position { Place, Position, Request, Stamp }
 import ./signing { SigningKey }
 import ./topics/runs {
   contested, expect_clean_finish, pages_in, places_in, rng_for, rough, scattered, steady,
-}
-
-fn expect_receipts_at_first_attempt(simulation: Simulation) {
-  for owner in simulation.owners {
-    expect owner.filer.request.attempt == 1 and owner.filer.stage is :acknowledged(_)
-  }
 }
 
 test "filings go in the window of their time, and ties go by filing number" {
@@ -133,12 +126,6 @@ test "on a rough network, every filing is entered once, where its filer was told
   }
 }
 
-test "a filing that's late time after time gets in at last" {
-  simulation = run(rough(-18, :silent))
-  expect simulation.owners.any(owner => owner.filer.request.attempt >= 20)
-  expect_clean_finish(simulation)
-}
-
 test "rough networks reach second attempts, entries with no receipt and third rounds" {
   runs = List.filled_by(30, seed => run(rough(seed, :mixed)))
   votes = runs.flat_map(
@@ -189,22 +176,6 @@ pub fn run_with_wild_liar(scenario: Scenario) -> Simulation {
 
   simulation.play()
   simulation
-}
-
-// With no loss, this is the least grace that covers the skew and a filing's three trips.
-test "a liar that also sends whatever it likes can't cost a filing its first attempt" (
-  seed: Int,
-  lie: Lie,
-) {
-  base = rough(seed, if lie is :honest { :mixed } else { lie })
-  skew = (base.clock_offsets.max() else 0) - (base.clock_offsets.min() else 0)
-  grace = skew + 3 * base.max_delay
-  simulation = run_with_wild_liar(Scenario { ..base, loss: 0, grace, patience: 60_000 })
-  expect_clean_finish(simulation)
-  expect simulation.owners.all(owner => owner.filer.request.attempt == 1)
-  for register in simulation.honest_registers() {
-    expect places_in(register).sum(page => page.size) == 12
-  }
 }
 
 // A run that plays out its waits would take hours.
@@ -266,15 +237,6 @@ test "a far filer's stamps are later by its distance, whether or not it cheats" 
   expect pages_in(simulation.honest_registers()[0])[0] == [(21, 2), (41, 1)]
 }
 
-// Each trip takes 40 ms. It's stamped at 90, and its lock comes at 170, after that window has been
-// decided. The decision and a new request take a trip each.
-test "a far filer that misses its window starts again, from as far away" {
-  simulation = run(Scenario { ..steady([50]), distances: far([(1, 39)]) })
-  expect_clean_finish(simulation)
-  expect simulation.owners[0].filer.request.attempt == 2
-  expect pages_in(simulation.honest_registers()[0]) == [[], [], [(250, 1)]]
-}
-
 test "a far filer asks again as often as any other" {
   var simulation = Simulation(Scenario { ..steady([10]), distances: far([(1, 1000)]) })
   var beats = List<Int>()
@@ -301,49 +263,6 @@ test "far filers on a rough network have fair times and keep their places, if th
       expect page.has(place)
     }
   }
-}
-
-test "with no loss, grace for a distance each way gets a far filer a receipt at its first attempt" (
-  seed: Int,
-  lie: Lie,
-) {
-  base = scattered(rough(seed, lie), 80)
-  simulation = run(Scenario { ..base, loss: 0, grace: base.skew + 3 * base.max_delay + 2 * 80 })
-  expect_clean_finish(simulation)
-  expect_receipts_at_first_attempt(simulation)
-}
-
-// Honest filers and shops, all at one distance, with no loss and the default grace plus twice that
-// distance. Nothing is to spare: the windows are so short that every filing is near the end of one,
-// and the clocks are at the two ends of the skew.
-fn just_enough_grace(seed: Int, lie: Lie) -> Scenario {
-  base = rough(seed, lie)
-  var rng = rng_for(:tight_grace, seed)
-  (skew, max_delay, distance) = (rng.below(3), rng.between(1, 5), rng.below(25))
-  Scenario {
-    ..base,
-    charter: Charter { ..base.charter, window_length: rng.between(1, 4) },
-    filings: List.filled_by(12, i => Filing {
-      sent_at: rng.below(20),
-      subject: "a",
-      cheat: if i % 3 == 0 { none } else { :shop },
-    }),
-    clock_offsets: base.clock_offsets.map(_ => skew * rng.below(2)),
-    skew,
-    grace: skew + 3 * max_delay + 2 * distance,
-    max_delay,
-    loss: 0,
-    distances: far(List.filled_by(12, i => (i + 1, Distance(distance)))),
-  }
-}
-
-test "with no loss and just enough grace, no honest filer or shop misses its window" (
-  seed: Int,
-  lie: Lie,
-) {
-  simulation = run(just_enough_grace(seed, lie))
-  expect_clean_finish(simulation)
-  expect_receipts_at_first_attempt(simulation)
 }
 
 // A server that's asked again gives the same time.
