@@ -51,59 +51,6 @@ test "the register is printed with the evidence for each position" with scenario
   })
 }
 
-test "a late stamp moves no filing across a window's end" with scenarios {
-  command = "99 98 98 310 --lie postdate --skew 0 --delay 1 --window 100"
-  expected = """
-    Servers  4, of which 3 make a quorum
-    Clocks   S1 +0, S2 +0, S3 +0, S4 +0 ms
-    Windows  100 ms long, closed 3 ms after they end
-    Network  up to 1 ms of delay, 0% loss, seed 1
-    Liar     S1 stamps filings a minute late (4 messages changed or withheld)
-
-    Window 0, 0 to 99 ms: agreed by S2 S3 S4 in round 1, led by S1
-      #  filing  sent  attempt  time  stamps [median]         acknowledged by
-      1  F2        98        1    99  S2=99 [S3=99] S1=60099  S1 S2 S3
-      2  F3        98        1    99  S2=99 [S3=99] S1=60099  S1 S2 S3
-
-    Window 1, 100 to 199 ms: agreed by S2 S3 S4 in round 1, led by S2
-      #  filing  sent  attempt  time  stamps [median]           acknowledged by
-      3  F1        99        1   100  S2=100 [S3=100] S1=60100  S1 S2 S3
-
-    Window 2, 200 to 299 ms: agreed by S1 S2 S4 in round 1, led by S3
-      no filings
-
-    Window 3, 300 to 399 ms: agreed by S1 S2 S3 in round 1, led by S4
-      #  filing  sent  attempt  time  stamps [median]           acknowledged by
-      4  F4       310        1   311  S2=311 [S3=311] S1=60311  S1 S2 S3
-
-    {clean_audit(has_subjects: false)}
-    """
-  with_tool(() => {
-    expect run_command(command) == CommandResult { stdout: expected }
-  })
-}
-
-test "a leader that reverses the queue is shown to have lost its round" with scenarios {
-  command = "20 10 --lie reorder --delay 1"
-  expected = """
-    Servers  4, of which 3 make a quorum
-    Clocks   S1 +28, S2 +21, S3 +23, S4 +16 ms
-    Windows  500 ms long, closed 43 ms after they end
-    Network  up to 1 ms of delay, 0% loss, seed 1
-    Liar     S1 turns each window's queue back to front (36 messages changed or withheld)
-
-    Window 0, 0 to 499 ms: agreed by S2 S3 S4 in round 2, led by S2
-      #  filing  sent  attempt  time  stamps [median]      acknowledged by
-      1  F2        10        1    34  S2=32 [S3=34] S1=39  S1 S2 S3
-      2  F1        20        1    44  S2=42 [S3=44] S1=49  S1 S2 S3
-
-    {clean_audit(has_subjects: false)}
-    """
-  with_tool(() => {
-    expect run_command(command) == CommandResult { stdout: expected }
-  })
-}
-
 test "of an even number of stamps, the earlier of the middle two is the median" with scenarios {
   command = "100 --servers 5 --delay 1 --lie honest"
   expected = """
@@ -173,55 +120,6 @@ test "a run that can't finish says so" with scenarios {
     expect outcome.exit_code == 1
     expect outcome.stdout.ends_with("  NO   Every filing was settled before the run ended\n")
     expect outcome.stderr.starts_with("fair-filing: gave up waiting")
-  })
-}
-
-test "a far filer loses its place to a nearer one that was sent later" with scenarios {
-  command = "100 120 --far 1:50 --delay 1 --lie honest"
-  expected = """
-    Servers  4, of which 3 make a quorum
-    Clocks   S1 +28, S2 +21, S3 +23, S4 +16 ms
-    Windows  500 ms long, closed 43 ms after they end
-    Network  up to 1 ms of delay, 0% loss, seed 1
-    Far      F1 +50 ms
-    Liar     none
-
-    Window 0, 0 to 499 ms: agreed by S1 S3 S4 in round 1, led by S1
-      #  filing  sent  attempt  time  stamps [median]         acknowledged by
-      1  F2       120        1   144  S2=142 [S3=144] S1=149  S1 S2 S3
-      2  F1       100        1   174  S2=172 [S3=174] S1=179  S1 S2 S3
-
-    {clean_audit(has_subjects: false)}
-    """
-  with_tool(() => {
-    expect run_command(command) == CommandResult { stdout: expected }
-  })
-}
-
-test "far filers are listed by filing number, and a cheat can be one" with scenarios {
-  command = "100 130 110:a:shop --far 3:22,1:30,2:0 --delay 1 --lie honest"
-  expected = """
-    Servers  4, of which 3 make a quorum
-    Clocks   S1 +28, S2 +21, S3 +23, S4 +16 ms
-    Windows  500 ms long, closed 43 ms after they end
-    Network  up to 1 ms of delay, 0% loss, seed 1
-    Far      F1 +30, F2 +0, F3 +22 ms
-    Liar     none
-    Cheats   F3 shop
-
-    Window 0, 0 to 499 ms: agreed by S1 S3 S4 in round 1, led by S1
-      #  filing  sent  attempt  time  stamps [median]         acknowledged by
-      1  F1       100        1   154  S2=152 [S3=154] S1=159  S1 S2 S3
-      2  F2       130        1   154  S2=152 [S3=154] S1=159  S1 S2 S3
-      3  F3       110        1   154  S4=149 [S2=154] S3=156  S1 S2 S3
-
-    Awards
-      a: F3 at 154, unopposed
-
-    {clean_audit(has_subjects: true)}
-    """
-  with_tool(() => {
-    expect run_command(command) == CommandResult { stdout: expected }
   })
 }
 

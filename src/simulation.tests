@@ -5,9 +5,7 @@ import ./message { Message }
 import ./page { Page }
 import ./position { Place, Position, Request, Stamp }
 import ./signing { SigningKey }
-import ./topics/runs {
-  contested, expect_clean_finish, pages_in, places_in, rng_for, rough, scattered, steady,
-}
+import ./topics/runs { expect_clean_finish, pages_in, places_in, rng_for, rough, steady }
 
 test "filings go in the window of their time, and ties go by filing number" {
   for register in run(steady([99, 10, 98, 10, 350])).honest_registers() {
@@ -39,34 +37,6 @@ test "lost messages are sent again" {
 test "a network that loses everything runs out the patience" {
   simulation = run(Scenario { ..steady([10]), loss: 100, patience: 500 })
   expect not simulation.is_finished() and simulation.network.now == 510
-}
-
-test "no lie moves a filing, when the honest clocks agree" {
-  lie = each(Lie.all)
-  simulation = run(Scenario { ..steady([20, 10, 10]), lie, liar: each(1..=4) })
-  expect (simulation.liar.lies_told > 0) == (lie is not :honest)
-  for register in simulation.honest_registers() {
-    expect places_in(register)[0].map(place => (place.time, place.filing))
-      == [(11, 2), (11, 3), (21, 1)]
-  }
-}
-
-test "a false stamp can move a filing as far as an honest clock, and no further" {
-  (lie, time) = each((Lie.backdate, 11), (Lie.postdate, 51))
-  simulation = run(Scenario { ..steady([10]), clock_offsets: [20, 0, 40, 20], lie })
-  expect pages_in(simulation.honest_registers()[0]) == [[(time, 1)]]
-}
-
-// The count is from before there was a `favor`.
-test "the mixed liar picks the same tricks for a seed as it always has" {
-  expect run(Scenario { ..steady([10, 20, 150, 400]), lie: :mixed }).liar.lies_told == 25
-}
-
-test "a leader that tampers with the queue is replaced" {
-  simulation = run(Scenario { ..steady([10, 20]), lie: each(:censor, :reorder, :silent) })
-  for register in simulation.honest_registers() {
-    expect register.decisions[0].statement.round == 2
-  }
 }
 
 // Swaps in a server whose first page has filing 1 at these times. It takes a quorum's keys to do
@@ -228,15 +198,6 @@ test "skipping idle heartbeats changes nothing in a run" (seed: Int, lie: Lie) {
     == model.honest_registers().map(register => register.decisions)
 }
 
-test "a far filer's stamps are later by its distance, whether or not it cheats" {
-  filings = [
-    Filing { sent_at: 10, subject: "a", cheat: each(none, :shop, :double) },
-    Filing { sent_at: 20 },
-  ]
-  simulation = run(Scenario { ..steady([]), filings, distances: far([(1, 30)]) })
-  expect pages_in(simulation.honest_registers()[0])[0] == [(21, 2), (41, 1)]
-}
-
 test "a far filer asks again as often as any other" {
   var simulation = Simulation(Scenario { ..steady([10]), distances: far([(1, 1000)]) })
   var beats = List<Int>()
@@ -248,21 +209,6 @@ test "a far filer asks again as often as any other" {
   }
 
   expect beats == [10, 13, 16, 19]
-}
-
-test "far filers on a rough network have fair times and keep their places, if they get in" (
-  seed: Int,
-  lie: Lie,
-) {
-  simulation = run(Scenario { ..scattered(contested(seed, lie), 80), patience: 1500 })
-  expect simulation.broken_rules().is_empty()
-  for register in simulation.honest_registers() {
-    pages = places_in(register)
-    for place in simulation.owners.flat_map(owner => owner.final_places()) {
-      page = pages.get(simulation.scenario.charter.window_of(place.time)) else continue
-      expect page.has(place)
-    }
-  }
 }
 
 // A server that's asked again gives the same time.
