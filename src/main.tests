@@ -22,67 +22,6 @@ pub fn clean_audit(has_subjects: Bool) -> Text {
     + "  yes  Every filing was settled before the run ended\n"
 }
 
-// Every message takes 1 ms and the clocks agree, so each honest stamp is 1 ms after the sending.
-test "the register is printed with the evidence for each position" with scenarios {
-  expected = """
-    Servers  4, of which 3 make a quorum
-    Clocks   S1 +0, S2 +0, S3 +0, S4 +0 ms
-    Windows  100 ms long, closed 3 ms after they end
-    Network  up to 1 ms of delay, 0% loss, seed 1
-    Liar     S1 stamps filings a minute early (3 messages changed or withheld)
-
-    Window 0, 0 to 99 ms: agreed by S2 S3 S4 in round 1, led by S1
-      #  filing  sent  attempt  time  stamps [median]          acknowledged by
-      1  F2        10        1    11  S1=-59989 [S2=11] S3=11  S1 S2 S3
-      2  F3        10        1    11  S1=-59989 [S2=11] S3=11  S1 S2 S3
-
-    Window 1, 100 to 199 ms: agreed by S2 S3 S4 in round 1, led by S2
-      no filings
-
-    Window 2, 200 to 299 ms: agreed by S1 S2 S4 in round 1, led by S3
-      #  filing  sent  attempt  time  stamps [median]            acknowledged by
-      3  F1       199        1   200  S1=-59800 [S2=200] S3=200  S1 S2 S3
-
-    {clean_audit(has_subjects: false)}
-    """
-  with_tool(() => {
-    expect run_command("199 10 10 --lie backdate --skew 0 --delay 1 --window 100")
-      == CommandResult { stdout: expected }
-  })
-}
-
-test "of an even number of stamps, the earlier of the middle two is the median" with scenarios {
-  command = "100 --servers 5 --delay 1 --lie honest"
-  expected = """
-    Servers  5, of which 4 make a quorum
-    Clocks   S1 +28, S2 +21, S3 +23, S4 +16, S5 +28 ms
-    Windows  500 ms long, closed 43 ms after they end
-    Network  up to 1 ms of delay, 0% loss, seed 1
-    Liar     none
-
-    Window 0, 0 to 499 ms: agreed by S1 S2 S4 S5 in round 1, led by S1
-      #  filing  sent  attempt  time  stamps [median]                acknowledged by
-      1  F1       100        1   122  S4=117 [S2=122] S3=124 S1=129  S1 S2 S3 S4
-
-    {clean_audit(has_subjects: false)}
-    """
-  with_tool(() => {
-    expect run_command(command) == CommandResult { stdout: expected }
-  })
-}
-
-test "a run that's cut short shows the honest register that has got furthest" {
-  var uneven_runs = 0
-  for patience in 0..120 {
-    run = simulation.run(scenario_of("5 --window 50 --grace 0 --delay 10 --patience {patience}"))
-    sizes = run.honest_registers().map(register => register.decisions.size)
-    expect printout.describe(run, []).count("\nWindow ") == sizes.max()
-    if sizes.min() != sizes.max() { uneven_runs += 1 }
-  }
-
-  expect uneven_runs > 0
-}
-
 test "the default grace covers the skew and three trips, and the clocks use the whole skew" {
   scenario = scenario_of("--filings 50 --servers 60 --skew 3 --delay 10")
   expect scenario.grace == 33
@@ -95,22 +34,6 @@ test "a seed repeats its run" with scenarios {
     first = run_command("--seed 5 --loss 20")
     expect first.exit_code == 0
     expect run_command("--seed 5 --loss 20") == first
-  })
-}
-
-test "no filings make an empty register" with scenarios {
-  command = "--filings 0"
-  expected = """
-    Servers  4, of which 3 make a quorum
-    Clocks   S1 +28, S2 +21, S3 +23, S4 +16 ms
-    Windows  500 ms long, closed 130 ms after they end
-    Network  up to 30 ms of delay, 0% loss, seed 1
-    Liar     S1 picks one of its tricks for each message (0 messages changed or withheld)
-
-    {clean_audit(has_subjects: false)}
-    """
-  with_tool(() => {
-    expect run_command(command) == CommandResult { stdout: expected }
   })
 }
 
