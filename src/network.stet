@@ -11,8 +11,9 @@ pub type Percent = Int where 0 <= it <= 100
 pub type Event =
   | delivery(Envelope)
   | server_heartbeat
+  | filing_begins(filing: Int)
   | filer_heartbeat(filing: Int)
-  | stamps_due(filing: Int, attempt: Int)
+  | filer_alarm(filing: Int)
 
 // The serial number settles ties, so that a seed always gives the same run.
 type Scheduled { time: Int, serial: Int, event: Event }

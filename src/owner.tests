@@ -1,16 +1,18 @@
 import ./fixtures { decision_of, filer_key, four, mail_for, server_key, stamp_by }
 import ./filing { Cheat }
+import ./position { Stamp }
 
 const first_request = Request { filing: 7, attempt: 1, subject: "lot7" }
 const second_request = Request { ..first_request, attempt: 2 }
 
-fn cheating(cheat: Cheat, is_far: Bool = false) -> Owner {
-  Owner(filer_key(7), four, Filing { sent_at: 0, subject: "lot7", cheat }, is_far)
+// The longest delay is 5 ms.
+fn cheating(cheat: Cheat, distance: Distance = 0) -> Owner {
+  Owner(filer_key(7), four, Filing { sent_at: 0, subject: "lot7", cheat }, 5, distance)
 }
 
 fn Owner.replies(edit self, messages: [Message]) -> List<Message> {
   var outbox = Outbox {}
-  for message in messages { @on_message(message, edit outbox) }
+  for message in messages { _ = @on_message(message, edit outbox) }
   mail_for(:server(1), edit outbox)
 }
 
@@ -20,9 +22,9 @@ fn Owner.beat(edit self) -> List<Message> {
   mail_for(:server(1), edit outbox)
 }
 
-fn Owner.stamps_due(edit self, attempt: Int) -> List<Message> {
+fn Owner.ring(edit self) -> List<Message> {
   var outbox = Outbox {}
-  @on_stamps_due(attempt, edit outbox)
+  @on_alarm(edit outbox)
   mail_for(:server(1), edit outbox)
 }
 
@@ -64,22 +66,38 @@ test "a shop that has a quorum signs it rather than ask again, and shops again i
     == locking(second_request, [(4, 110), (2, 120), (3, 130)])
 }
 
+test "only a far shop sets an alarm, for just over its round trip, as each attempt begins" {
+  (cheat, distance) = (each(Cheat.all), each(0, 100))
+  expected: Alarm? = if cheat is :shop and distance > 0 { Alarm { after: 211 } } else { none }
+  var owner = cheating(cheat, distance), outbox = Outbox {}
+  expect owner.begin() == expected
+  for stamp in stamps(owner.filer.request, [(1, 10), (2, 20), (3, 30), (4, 40)]) {
+    expect owner.on_message(stamp, edit outbox) is none
+  }
+
+  expect owner.on_message(:decision(decision_of(1, [])), edit outbox) is none
+  expect owner.on_message(:decision(decision_of(0, [])), edit outbox) == expected
+  expect owner.filer.request == second_request
+}
+
 test "a far shop that has a quorum goes on asking until that attempt's stamps are due" {
-  var owner = cheating(:shop, is_far: true)
+  var owner = cheating(:shop, distance: 100)
+  _ = owner.begin()
   times = [(1, 10), (2, 20), (3, 30), (4, 40)]
   expect owner.replies(stamps(first_request, times)) == locking(first_request, times[..3])
   expect owner.replies([:decision(decision_of(0, []))]) == asking(second_request)
   expect owner.replies(stamps(second_request, times[1..])).is_empty()
-  expect owner.stamps_due(1).is_empty()
+  expect owner.ring().is_empty()  // This is the first attempt's alarm.
   expect owner.beat() == asking(second_request)
-  expect owner.stamps_due(2) == locking(second_request, times[1..])
+  expect owner.ring() == locking(second_request, times[1..])
 }
 
 test "a far shop that has no quorum when its stamps are due then shops as a near one does" {
-  var owner = cheating(:shop, is_far: true)
+  var owner = cheating(:shop, distance: 100)
+  _ = owner.begin()
   times = [(1, 40), (2, 20), (3, 30)]
   _ = owner.replies(stamps(first_request, times[..2]))
-  expect owner.stamps_due(1).is_empty()
+  expect owner.ring().is_empty()
   expect owner.replies(stamps(first_request, times)).is_empty()
   expect owner.beat() == locking(first_request, times)
 }

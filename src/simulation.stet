@@ -4,6 +4,7 @@ import random
 import ./audit { Auditor, Rule }
 import ./award { Award }
 import ./charter { Charter }
+import ./cheats/shop { Alarm }
 import ./distance { Distances }
 import ./filing { Cheat, Filing }
 import ./liar { Liar, Lie }
@@ -81,8 +82,9 @@ fn Simulation.play(edit self) {
         @beat_servers()
         @network.schedule_heartbeat(event, @servers_idle_until())
       }
+      :filing_begins(filing) => @begin_filing(filing)
       :filer_heartbeat(filing) => @beat_filer(filing)
-      :stamps_due(filing, attempt) => @end_wait_for_stamps(filing, attempt)
+      :filer_alarm(filing) => @ring_alarm(filing)
     }
   }
 }
@@ -98,9 +100,9 @@ fn Simulation.new(scenario: Scenario) -> Simulation {
 
   network.schedule(0, :server_heartbeat)
   for index, filing in scenario.filings {
-    is_far = scenario.distances.of_filer(index + 1) > 0
-    owners.push(Owner(issue_key(:filer(index + 1)), charter, filing, is_far))
-    network.schedule(filing.sent_at, :filer_heartbeat(index + 1))
+    distance = scenario.distances.of_filer(index + 1)
+    owners.push(Owner(issue_key(:filer(index + 1)), charter, filing, scenario.max_delay, distance))
+    network.schedule(filing.sent_at, :filing_begins(index + 1))
   }
 
   cheats = scenario.cheats()
@@ -162,14 +164,13 @@ fn Simulation.deliver(edit self, envelope: Envelope) {
     :filer(filing) => {
       edit owner = @owners[filing - 1]
       if owner.is_done() { return }
-      attempt = owner.filer.request.attempt
-      owner.on_message(envelope.message, edit outbox)
+      alarm = owner.on_message(envelope.message, edit outbox)
       if owner.is_done() {
         @filers_waiting -= 1
         @windows_needed = max(@windows_needed, owner.windows_needed())
-      } else if owner.filer.request.attempt > attempt {
-        @start_wait_for_stamps(filing)
       }
+
+      @set_alarm(filing, alarm)
     }
   }
 
@@ -202,26 +203,29 @@ fn Simulation.servers_idle_until(self) -> Int {
   earliest
 }
 
+fn Simulation.begin_filing(edit self, filing: Int) {
+  alarm = @owners[filing - 1].begin()
+  @set_alarm(filing, alarm)
+  @beat_filer(filing)
+}
+
 fn Simulation.beat_filer(edit self, filing: Int) {
   if @owners[filing - 1].is_done() { return }
-  if @network.now == @scenario.filings[filing - 1].sent_at { @start_wait_for_stamps(filing) }
   var outbox = Outbox {}
   @owners[filing - 1].on_heartbeat(edit outbox)
   @post(:filer(filing), outbox)
   @network.schedule_heartbeat_before(@filer_idle_until(filing), :filer_heartbeat(filing))
 }
 
-// A far `shop` waits just over its own round trip. Any less could cost it an honest server's stamp,
-// and any more could make it late with the default grace plus twice its distance.
-fn Simulation.start_wait_for_stamps(edit self, filing: Int) {
-  if not @owners[filing - 1].is_far_shop { return }
-  due = @network.now + @network.heartbeat_period() + 2 * @scenario.distances.of_filer(filing)
-  @network.schedule(due, :stamps_due(filing, @owners[filing - 1].filer.request.attempt))
+fn Simulation.set_alarm(edit self, filing: Int, alarm: Alarm?) {
+  if alarm is some(wanted) {
+    @network.schedule(@network.now + wanted.after, :filer_alarm(filing))
+  }
 }
 
-fn Simulation.end_wait_for_stamps(edit self, filing: Int, attempt: Int) {
+fn Simulation.ring_alarm(edit self, filing: Int) {
   var outbox = Outbox {}
-  @owners[filing - 1].on_stamps_due(attempt, edit outbox)
+  @owners[filing - 1].on_alarm(edit outbox)
   @post(:filer(filing), outbox)
 }
 

@@ -17,7 +17,7 @@ test "a far filer asks again as often as any other" {
   var simulation = Simulation(Scenario { ..steady([10]), distances: far([(1, 1000)]) })
   var beats = List<Int>()
   while simulation.network.next_event(deadline: 20) is some(event) {
-    if event is :filer_heartbeat(filing) {
+    if event is :filing_begins(filing) | :filer_heartbeat(filing) {
       beats.push(simulation.network.now)
       simulation.beat_filer(filing)
     }
@@ -51,8 +51,9 @@ fn Simulation.play_every_heartbeat(edit self) {
         @beat_servers()
         @network.schedule_heartbeat(event)
       }
+      :filing_begins(filing) => @begin_filing(filing)
       :filer_heartbeat(filing) => @beat_filer(filing)
-      :stamps_due(filing, attempt) => @end_wait_for_stamps(filing, attempt)
+      :filer_alarm(filing) => @ring_alarm(filing)
     }
   }
 }
