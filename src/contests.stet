@@ -6,8 +6,8 @@ import ./guarantees { Notary, registered_times_are_fair, registers_agree }
 import ./position { Entry, Stamp, Subject }
 import ./queue { Queue, queue_only_grows }
 import ./register { Register, entries_in }
+import ./scenario { Scenario }
 import ./signing { Cosigned, Party }
-import ./simulation { Scenario }
 
 // A subject that one honest server has awarded has the same winner at every other that has got as
 // far.

@@ -8,7 +8,8 @@ import ./filing { Filing, Milliseconds, Mistake }
 import ./liar { Lie }
 import ./network { Percent }
 import ./printout
-import ./simulation { Scenario, Simulation }
+import ./scenario { Scenario }
+import ./simulation { Simulation }
 
 type Period = Int where 1 <= it <= 1_000_000_000_000
 type Servers = ServerCount where it <= max_servers

@@ -2,59 +2,17 @@
 // register.
 import random
 import ./audit { Auditor, Rule }
-import ./award { Award }
-import ./charter { Charter }
 import ./cheats/shop { Alarm }
-import ./distance { Distances }
-import ./filing { Cheat, Filing }
-import ./liar { Liar, Lie }
+import ./liar { Liar }
 import ./message { Envelope, Outbox }
-import ./network { Delay, Network, Percent }
+import ./network { Network }
 import ./owner { Owner }
-import ./queue { Queue }
 import ./register { Register }
+import ./scenario { Scenario }
 import ./server { Server }
 import ./signing { Party, issue_key }
 
 const swap_repeats_played = 1000
-
-pub data Scenario {
-  charter: Charter,
-  filings: List<Filing>,     // in order of filing number
-  clock_offsets: List<Int>,  // how far ahead each server's clock is
-  skew: Int,                 // the furthest ahead that a clock could have been
-  grace: Int,
-  max_delay: Delay,
-  loss: Percent,
-  distances: Distances = Distances {},
-  patience: Int,  // how long the run may go on after the last filing is sent
-  liar: Int,      // a server's number
-  lie: Lie,
-  seed: Int,
-}
-  where clock_offsets.size == charter.servers,
-    1 <= liar <= charter.servers,
-    clock_offsets.all(offset => 0 <= offset <= skew)
-
-// By filing number.
-pub fn Scenario.cheats(self) -> Map<Int, Cheat> {
-  var cheats = Map<Int, Cheat>()
-  for index, filing in @filings {
-    if filing.cheat is some(cheat) { cheats[index + 1] = cheat }
-  }
-
-  cheats
-}
-
-pub fn Scenario.awards(self, queue: Queue) -> List<Award> {
-  award.awards(
-    queue,
-    @filings,
-    margin: @skew + @max_delay,
-    distances: @distances,
-    is_lossy: @loss > 0,
-  )
-}
 
 pub type Simulation {
   pub readonly scenario: Scenario,

@@ -1,7 +1,10 @@
 // The simulator's own workings. What a run should come to is tested in topics/.
 import random { Rng }
 import ./ballot { Phase, Proposal, Report, Vote }
+import ./charter { Charter }
+import ./filing { Filing }
 import ./fixtures { far, filer_key, four, server_key, votes_by }
+import ./liar { Lie }
 import ./message { Message }
 import ./page { Page }
 import ./position { Place, Position, Request, Stamp }

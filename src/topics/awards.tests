@@ -9,7 +9,8 @@ import ../main { with_tool }
 import ../network { Percent }
 import ../position { Entry, Stamp, Subject }
 import ../queue { Queue }
-import ../simulation { Scenario, run, run_with_wild_liar }
+import ../scenario { Scenario }
+import ../simulation { run, run_with_wild_liar }
 import ./runs { contested, expect_clean_finish, rng_for, scattered }
 
 test "--awards prints only who gets each subject" with scenarios {

@@ -7,7 +7,8 @@ import ../liar { Lie }
 import ../main { clean_audit, with_tool }
 import ../position { Position }
 import ../queue { Queue }
-import ../simulation { Scenario, run, stamp_again }
+import ../scenario { Scenario }
+import ../simulation { run, stamp_again }
 import ./runs { contested, expect_clean_finish, pages_in, rough, scattered, steady }
 
 test "the cheats are listed by filing number" with scenarios {

@@ -4,7 +4,8 @@ import ../filing { Filing }
 import ../liar { Lie }
 import ../main { clean_audit, scenario_of, with_tool }
 import ../printout
-import ../simulation { Scenario, run }
+import ../scenario { Scenario }
+import ../simulation { run }
 import ./runs { expect_clean_finish, pages_in, places_in, rough, steady }
 
 // Every message takes 1 ms and the clocks agree, so each honest stamp is 1 ms after the sending.

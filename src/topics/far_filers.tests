@@ -4,7 +4,8 @@ import ../filing { Filing }
 import ../fixtures { far }
 import ../liar { Lie }
 import ../main { clean_audit, with_tool }
-import ../simulation { Scenario, run }
+import ../scenario { Scenario }
+import ../simulation { run }
 import ./runs { contested, pages_in, places_in, scattered, steady }
 
 test "a far filer's stamps are later by its distance, whether or not it cheats" {

@@ -6,7 +6,8 @@ import ../filing { Filing }
 import ../fixtures { far }
 import ../liar { Lie }
 import ../main { scenario_of, with_tool }
-import ../simulation { Scenario, Simulation, run, run_with_wild_liar }
+import ../scenario { Scenario }
+import ../simulation { Simulation, run, run_with_wild_liar }
 import ./runs { expect_clean_finish, pages_in, places_in, rng_for, rough, scattered, steady }
 
 test "a late filing is shown with its second attempt, or with no receipt" with scenarios {

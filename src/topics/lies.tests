@@ -2,7 +2,8 @@
 import server/scenarios { CommandResult, run_command }
 import ../liar { Lie }
 import ../main { clean_audit, with_tool }
-import ../simulation { Scenario, run }
+import ../scenario { Scenario }
+import ../simulation { run }
 import ./runs { pages_in, places_in, steady }
 
 test "no lie moves a filing, when the honest clocks agree" {

@@ -7,7 +7,8 @@ import ../fixtures { four }
 import ../liar { Lie }
 import ../position { Place, Subject }
 import ../register { Register }
-import ../simulation { Scenario, Simulation }
+import ../scenario { Scenario }
+import ../simulation { Simulation }
 
 // Each thing that's drawn from a seed has a stream of its own, so that none follows from another.
 // The simulator uses the streams below 3.

@@ -1,0 +1,46 @@
+// Everything that decides how a run goes.
+import ./award { Award }
+import ./charter { Charter }
+import ./distance { Distances }
+import ./filing { Cheat, Filing }
+import ./liar { Lie }
+import ./network { Delay, Percent }
+import ./queue { Queue }
+
+pub data Scenario {
+  charter: Charter,
+  filings: List<Filing>,     // in order of filing number
+  clock_offsets: List<Int>,  // how far ahead each server's clock is
+  skew: Int,                 // the furthest ahead that a clock could have been
+  grace: Int,
+  max_delay: Delay,
+  loss: Percent,
+  distances: Distances = Distances {},
+  patience: Int,  // how long the run may go on after the last filing is sent
+  liar: Int,      // a server's number
+  lie: Lie,
+  seed: Int,
+}
+  where clock_offsets.size == charter.servers,
+    1 <= liar <= charter.servers,
+    clock_offsets.all(offset => 0 <= offset <= skew)
+
+// By filing number.
+pub fn Scenario.cheats(self) -> Map<Int, Cheat> {
+  var cheats = Map<Int, Cheat>()
+  for index, filing in @filings {
+    if filing.cheat is some(cheat) { cheats[index + 1] = cheat }
+  }
+
+  cheats
+}
+
+pub fn Scenario.awards(self, queue: Queue) -> List<Award> {
+  award.awards(
+    queue,
+    @filings,
+    margin: @skew + @max_delay,
+    distances: @distances,
+    is_lossy: @loss > 0,
+  )
+}
