@@ -3,19 +3,14 @@ import ./fixtures { entry_at, far }
 // Three filings are for one subject, and the second wins it at 100. The margin is 41.
 fn win_over(later: [Entry], distances: Distances = Distances {}, is_lossy: Bool = false) -> Win? {
   filings = List.filled(3, Filing { sent_at: 0, subject: "a" })
-  awards(
-    Queue.of([entry_at(100, 2, "a")] + later),
-    filings,
-    margin: 41,
-    distances: distances,
-    is_lossy: is_lossy,
-  )[0].win
+  queue = Queue.of([entry_at(100, 2, "a")] + later)
+  awards(queue, filings, Uncertainty { margin: 41, distances, is_lossy })[0].win
 }
 
 test "a win is clear only if every rival is a whole margin later" {
   (time, verdict) = each((100, Verdict.disputable), (140, Verdict.disputable), (141, Verdict.clear))
-  (near, far) = each((1, 3), (3, 1))
-  expect win_over([entry_at(time, near, "a"), entry_at(900, far, "a")])
+  (second, third) = each((1, 3), (3, 1))
+  expect win_over([entry_at(time, second, "a"), entry_at(900, third, "a")])
     == Win { winner: entry_at(100, 2, "a"), verdict, rivals: [1, 3] }
 }
 
@@ -45,13 +40,8 @@ test "a rival that isn't entered, or counts at a later attempt, makes a win disp
 test "every subject is listed once, in ASCII order, whether or not it's awarded" {
   subjects: List<Subject?> = ["b", "a1", none, "9", "a", "10", "a-", "-", "b"]
   filings = subjects.map(subject => Filing { sent_at: 0, subject })
-  listed = awards(
-    Queue.of([entry_at(5, 4, "9")]),
-    filings,
-    margin: 41,
-    distances: Distances {},
-    is_lossy: false,
-  )
+  uncertainty = Uncertainty { margin: 41, distances: Distances {}, is_lossy: false }
+  listed = awards(Queue.of([entry_at(5, 4, "9")]), filings, uncertainty)
   expect listed.map(award => award.subject) == ["-", "10", "9", "a", "a-", "a1", "b"]
   expect listed.filter_map(award => award.win)
     == [Win { winner: entry_at(5, 4, "9"), verdict: :unopposed, rivals: [] }]

@@ -1,5 +1,5 @@
 // Everything that decides how a run goes.
-import ./award { Award }
+import ./award { Award, Uncertainty }
 import ./charter { Charter }
 import ./distance { Distances }
 import ./filing { Cheat, Filing }
@@ -36,11 +36,11 @@ pub fn Scenario.cheats(self) -> Map<Int, Cheat> {
 }
 
 pub fn Scenario.awards(self, queue: Queue) -> List<Award> {
-  award.awards(
-    queue,
-    @filings,
+  uncertainty = Uncertainty {
     margin: @skew + @max_delay,
     distances: @distances,
     is_lossy: @loss > 0,
-  )
+  }
+
+  award.awards(queue, @filings, uncertainty)
 }
