@@ -6,16 +6,22 @@ test "pairs are read from one list or several, in any order" {
   expect Distances.parse([], filings: 0) == Distances {}
 }
 
-fn expect_refused(bad: Str, mistake: PairMistake) {
-  expect Distances.parse(["2:5,{bad},junk"], filings: 3) fails BadPair { pair: bad, mistake }
+fn expect_refused(bad: Str, mistake: Mistake) {
+  expect Distances.parse(["2:5,{bad},junk"], filings: 3) fails BadArgument {
+    argument: bad,
+    mistake,
+  }
 }
 
 test "a pair is two integers with a colon between them" {
-  expect_refused(each("", "1", "1:", ":5", "1:5:6", "F1:5", "1:5ms", "1:1.5", " 1:5"), :malformed)
+  expect_refused(
+    each("", "1", "1:", ":5", "1:5:6", "F1:5", "1:5ms", "1:1.5", " 1:5"),
+    :pair_malformed,
+  )
 }
 
 test "a distance is 0 to 10000" {
-  expect_refused(each("1:-1", "1:10001", "1:{"9".repeat(30)}"), :out_of_range)
+  expect_refused(each("1:-1", "1:10001", "1:{"9".repeat(30)}"), :distance_out_of_range)
 }
 
 test "a pair names a filing of the run" {
@@ -23,9 +29,9 @@ test "a pair names a filing of the run" {
 }
 
 test "no filing has two pairs, however they're spelled" {
-  expect_refused(each("2:5", "2:0", "02:9"), :repeated)
-  expect Distances.parse(["1:0", "1:9"], filings: 1) fails BadPair {
-    pair: "1:9",
-    mistake: :repeated,
+  expect_refused(each("2:5", "2:0", "02:9"), :repeated_filing)
+  expect Distances.parse(["1:0", "1:9"], filings: 1) fails BadArgument {
+    argument: "1:9",
+    mistake: :repeated_filing,
   }
 }

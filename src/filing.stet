@@ -1,4 +1,5 @@
 // A filing as the command line gives it: when it's sent, what it's for and how its filer cheats.
+import ./argument { BadArgument, Mistake }
 import ./position { Subject }
 
 // About 30 years. The limit keeps sums of times from overflowing.
@@ -12,21 +13,18 @@ pub data Filing {
   cheat: Cheat? = none,
 } where cheat is none or subject is not none
 
-pub table Mistake | text: LogLine {
-  not_a_number    | "TIME has to be an integer"
-  out_of_range    | "TIME must be 0 to 1000000000000"
-  bad_subject     | "SUBJECT has to be 1 to 20 of a-z, 0-9 and -"
-  bad_cheat       | "CHEAT has to be shop, double or swap"
-}
-
 // Reads TIME, TIME:SUBJECT or TIME:SUBJECT:CHEAT.
 pub fn Filing.parse(argument: Str) -> Filing {
+  read_parts(argument) catch mistake { fail BadArgument { argument, mistake } }
+}
+
+fn read_parts(argument: Str) -> Filing {
   (time, rest) = argument.cut(':')
   number = time.parse_int() catch e {
-    fail if e is :malformed { Mistake.not_a_number } else { Mistake.out_of_range }
+    fail if e is :malformed { Mistake.time_malformed } else { Mistake.time_out_of_range }
   }
 
-  sent_at = Milliseconds.of(number) else fail Mistake.out_of_range
+  sent_at = Milliseconds.of(number) else fail Mistake.time_out_of_range
   (subject_name, cheat_name) = (rest else return Filing { sent_at }).cut(':')
   subject = Subject.of(subject_name) else fail Mistake.bad_subject
   name = cheat_name else return Filing { sent_at, subject }

@@ -6,21 +6,25 @@ test "a time is read with or without a subject" {
     and subject == name
 }
 
+fn expect_refused(bad: Str, mistake: Mistake) {
+  expect Filing.parse(bad) fails BadArgument { argument: bad, mistake }
+}
+
 test "a subject is 1 to 20 of a-z, 0-9 and -" {
   name = each("", "abcdefghijklmnopqrstu", "Lot", "a b", "a_b", "a.b", "é", "`", "\{", "/")
-  expect Filing.parse("5:{name}") fails :bad_subject
+  expect_refused("5:{name}", :bad_subject)
 }
 
 test "a time has the same limits with a subject as without" {
   suffix = each("", ":a")
-  expect Filing.parse(each("", "1x", "1.5") + suffix) fails :not_a_number
-  expect Filing.parse(each("-1", "1000000000001", "9".repeat(30)) + suffix) fails :out_of_range
+  expect_refused(each("", "1x", "1.5") + suffix, :time_malformed)
+  expect_refused(each("-1", "1000000000001", "9".repeat(30)) + suffix, :time_out_of_range)
 }
 
 test "a cheat comes last, after a subject" {
   cheat = each(Cheat.all)
   expect Filing.parse("5:a:{cheat.name}") == Filing { sent_at: 5, subject: "a", cheat }
   expect Filing.parse("5:shop") == Filing { sent_at: 5, subject: "shop" }
-  expect Filing.parse("5::{cheat.name}") fails :bad_subject
-  expect Filing.parse("5:a:" + each("", "bribe", "Shop", "shop:", "shop:shop")) fails :bad_cheat
+  expect_refused("5::{cheat.name}", :bad_subject)
+  expect_refused("5:a:" + each("", "bribe", "Shop", "shop:", "shop:shop"), :bad_cheat)
 }

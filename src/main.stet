@@ -1,10 +1,11 @@
 import cli
 import io
 import random
+import ./argument { BadArgument }
 import ./audit { Rule }
 import ./charter { Charter, ServerCount }
-import ./distance { BadPair, Distances }
-import ./filing { Filing, Milliseconds, Mistake }
+import ./distance { Distances }
+import ./filing { Filing, Milliseconds }
 import ./liar { Lie }
 import ./network { Percent }
 import ./printout
@@ -76,10 +77,7 @@ fn refuse_stray_pair() {
     if argument != "--far" and not argument.starts_with("--far=") { continue }
     next = arguments.get(if argument == "--far" { at + 2 } else { at + 1 }) else return
     if next.cut(':') is (left, some(right)) and is_digits(left) and is_digits(right) {
-      fail cli.invalid(
-        "fair-filing",
-        "{next}: --far's pairs are joined by commas, as in 5:40,2:150",
-      )
+      fail BadArgument { argument: copy Str(next), mistake: :stray_pair }
     }
   }
 }
@@ -100,7 +98,7 @@ fn Options.scenario(self) -> Scenario {
     times = List.filled_by(@filings else default_filings, _ => rng.below(@span))
     times.sorted().map(sent_at => Filing { sent_at })
   } else {
-    @times.map(argument => read_filing(argument))
+    @times.map(argument => Filing.parse(argument))
   }
 
   grace = @grace else default_grace(@skew, @delay)
@@ -125,31 +123,20 @@ fn Options.scenario(self) -> Scenario {
 // window.
 fn default_grace(skew: Int, delay: Int) -> Int { skew + 3 * delay }
 
-type BadFiling { argument: Text, mistake: Mistake }
-
-fn read_filing(argument: Str) -> Filing {
-  Filing.parse(argument) catch mistake { fail BadFiling { argument, mistake } }
-}
-
-// An argument that's more than a time is quoted.
-fn BadFiling.message(self) -> LogLine {
-  if @argument.has(':') { "{@argument}: {@mistake.text}" } else { @mistake.text }
-}
-
 fn main() -> u8 {
   // It exits with 0 only if the run was audited, and no rule was broken.
   claim if result == 0 {
     last Simulation.broken_rules returned broken and broken.is_empty()
   }
 
-  options = read_options() catch e { return cli.report(e) }
-  scenario = options.scenario() catch e {
-    message: LogLine = match e {
-      BadFiling(bad) => bad.message()
-      BadPair(bad) => "{bad.pair}: {bad.mistake.text}"
-    }
-
-    return io.report(2, "fair-filing: {message} (see --help)")
+  (options, scenario) = {
+    given = read_options()
+    (given, given.scenario())
+  } catch e {
+    return cli.report(match e {
+      cli.Error(error) => error
+      BadArgument(bad) => cli.invalid("fair-filing", bad.message())
+    })
   }
 
   run = simulation.run(scenario)
