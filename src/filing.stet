@@ -3,7 +3,10 @@ import ./argument { BadArgument, Mistake }
 import ./position { Subject }
 
 // About 30 years. The limit keeps sums of times from overflowing.
-pub type Milliseconds = Int where 0 <= it <= 1_000_000_000_000
+const max_milliseconds = 1_000_000_000_000
+
+pub type Milliseconds = Int where 0 <= it <= max_milliseconds
+pub type Period = Int where 1 <= it <= max_milliseconds
 
 pub type Cheat = shop | double | swap
 

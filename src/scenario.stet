@@ -25,6 +25,10 @@ pub data Scenario {
     1 <= liar <= charter.servers,
     clock_offsets.all(offset => 0 <= offset <= skew)
 
+// A request, a stamp and a lock each make one trip, so with no loss no near filer misses its
+// window.
+pub fn default_grace(skew: Int, delay: Int) -> Int { skew + 3 * delay }
+
 // By filing number.
 pub fn Scenario.cheats(self) -> Map<Int, Cheat> {
   var cheats = Map<Int, Cheat>()

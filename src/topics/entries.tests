@@ -2,7 +2,8 @@
 import server/scenarios { CommandResult, run_command }
 import ../filing { Filing }
 import ../liar { Lie }
-import ../main { clean_audit, scenario_of, with_tool }
+import ../main { clean_audit, with_tool }
+import ../options { scenario_of }
 import ../printout
 import ../scenario { Scenario }
 import ../simulation { run }

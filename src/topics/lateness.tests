@@ -5,7 +5,8 @@ import ../distance { Distance }
 import ../filing { Filing }
 import ../fixtures { far }
 import ../liar { Lie }
-import ../main { scenario_of, with_tool }
+import ../main { with_tool }
+import ../options { scenario_of }
 import ../scenario { Scenario }
 import ../simulation { Simulation, run, run_with_wild_liar }
 import ./runs { expect_clean_finish, pages_in, places_in, rng_for, rough, scattered, steady }
