@@ -2,49 +2,10 @@ import cli
 import io
 import ./argument { BadArgument }
 import ./audit { Rule }
-import ./options { Options, max_filings, max_servers }
+import ./command_line { read_options }
 import ./printout
 import ./scenario { default_grace }
 import ./simulation { Simulation }
-
-// A stray pair is reported ahead of any other mistake, since it may be the cause, as when it counts
-// as a time beside --filings.
-fn read_options() -> Options {
-  options = cli.read<Options>("fair-filing") catch e {
-    refuse_stray_pair()
-    fail with_count_limit(e)
-  }
-
-  refuse_stray_pair()
-  options
-}
-
-// For a number that doesn't fit an Int, cli's own message leaves out the limit.
-fn with_count_limit(error: cli.Error) -> cli.Error {
-  if not "{error}".contains(" is out of range") { return error }
-  match "{error.name}" {
-    "--servers" => cli.invalid("fair-filing", "--servers must be 4 to {max_servers}")
-    "--filings" => cli.invalid("fair-filing", "--filings must be 0 to {max_filings}")
-    else => error
-  }
-}
-
-// With a space for its comma, a pair of --far would be read as a filing.
-fn refuse_stray_pair() {
-  arguments = Env.args()
-  for at, argument in arguments {
-    if argument == "--" { return }
-    if argument != "--far" and not argument.starts_with("--far=") { continue }
-    next = arguments.get(if argument == "--far" { at + 2 } else { at + 1 }) else return
-    if next.cut(':') is (left, some(right)) and is_digits(left) and is_digits(right) {
-      fail BadArgument { argument: copy Str(next), mistake: :stray_pair }
-    }
-  }
-}
-
-fn is_digits(text: Str) -> Bool {
-  not text.is_empty() and text.bytes.all(byte => byte.is_digit())
-}
 
 fn main() -> u8 {
   // It exits with 0 only if the run was audited, and no rule was broken.
