@@ -1,5 +1,6 @@
 import random
 import ./options { scenario_of }
+import ./owner { Owner }
 
 // These tests run the real main on a simulated machine.
 import server/scenarios { CommandResult, run_command }
@@ -98,16 +99,18 @@ test "a receipt doesn't settle a filing that isn't in the registers yet" with sc
   })
 }
 
-// A slow model of what a run says when it gives up, from the ticket's words.
+fn model_is_settled(run: Simulation, owner: Owner) -> Bool {
+  owner.is_done() and run.honest_registers().all(register => {
+    owner.final_places().all(place => register.entries().any(entry => entry.place() == place))
+  })
+}
+
+// A slow model of what README.md says that a run suggests when it gives up.
 fn model_advice(run: Simulation) -> Text {
   var advice: Text = general_advice, farthest = 0
   for index, owner in run.owners {
-    is_settled = owner.is_done() and run.honest_registers().all(register => {
-      owner.final_places().all(place => register.entries().any(entry => entry.place() == place))
-    })
-
     distance = run.scenario.distances.of_filer(index + 1)
-    if is_settled or distance <= farthest { continue }
+    if model_is_settled(run, owner) or distance <= farthest { continue }
     farthest = distance
     grace = run.scenario.skew + 3 * run.scenario.max_delay + 2 * distance
     if run.scenario.grace >= grace { continue }
@@ -134,6 +137,7 @@ fn far_command(seed: Int) -> Text {
 test "a run that gives up says what the model does" (seed: Int) with scenarios {
   command = far_command(seed)
   run = simulation.run(scenario_of(command))
+  expect run.is_finished() == run.owners.all(owner => model_is_settled(run, owner))
   with_tool(() => {
     outcome = run_command(command)
     expect (outcome.exit_code, outcome.stderr)

@@ -79,9 +79,19 @@ pub fn Owner.final_places(self) -> List<Place> {
   @filers().filter_map(filer => filer.final_place())
 }
 
-// How many windows a register needs, to hold its final places.
+// How many windows a register needs, to hold its final places. The simulator asks this after each
+// message, so it builds no list.
 pub fn Owner.windows_needed(self) -> Int {
-  @final_places().map(place => @filer.charter.window_of(place.time) + 1).max() else 0
+  if @conduct is :double(cheat) and cheat.first_filer is some(first) {
+    return max(windows_to_hold(first), windows_to_hold(@filer))
+  }
+
+  windows_to_hold(@filer)
+}
+
+fn windows_to_hold(filer: Filer) -> Int {
+  place = filer.final_place() else return 0
+  filer.charter.window_of(place.time) + 1
 }
 
 // Two attempts at the same time have the same place, so if this one got no receipt, the other's

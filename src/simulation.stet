@@ -1,5 +1,4 @@
-// Runs the servers and filers on the simulated network, until every filing is in every honest
-// register.
+// Runs the servers and filers on the simulated network, until every filing is settled.
 import random
 import ./audit { Auditor, Rule }
 import ./cheats/shop { Alarm }
@@ -21,8 +20,7 @@ pub type Simulation {
   pub readonly liar: Liar,
   pub readonly owners: List<Owner>,
   auditor: Auditor,
-  filers_waiting: Int,
-  windows_needed: Int = 0,  // enough to hold every place that's final so far
+  last_unsettled: Int,  // the highest number of a filing that isn't settled, or 0 if they all are
 }
 
 pub fn run(scenario: Scenario) -> Simulation {
@@ -75,20 +73,25 @@ fn Simulation.new(scenario: Scenario) -> Simulation {
     liar,
     owners,
     auditor: Auditor(charter, doubles),
-    filers_waiting: scenario.filings.size,
+    last_unsettled: scenario.filings.size,
   }
 }
 
-pub fn Simulation.is_finished(self) -> Bool {
-  @filers_waiting == 0 and @honest_servers_have(@windows_needed)
+pub fn Simulation.is_finished(self) -> Bool { @last_unsettled == 0 }
+
+pub fn Simulation.unsettled_filings(self) -> List<Int> {
+  List.filled_by(@last_unsettled, index => index + 1).filter(filing => not @is_settled(filing))
 }
 
-// The numbers of the filings that keep the run from being finished.
-pub fn Simulation.unsettled_filings(self) -> List<Int> {
-  List.filled_by(@owners.size, index => index + 1).filter(filing => {
-    owner = @owners[filing - 1]
-    not owner.is_done() or not @honest_servers_have(owner.windows_needed())
-  })
+// Its filer knows its place, and every honest register has it. A receipt alone isn't enough.
+fn Simulation.is_settled(self, filing: Int) -> Bool {
+  owner = @owners[filing - 1]
+  owner.is_done() and @honest_servers_have(owner.windows_needed())
+}
+
+// A filing that's settled stays so, and needn't be looked at again.
+fn Simulation.pass_settled_filings(edit self) {
+  while @last_unsettled > 0 and @is_settled(@last_unsettled) { @last_unsettled -= 1 }
 }
 
 fn Simulation.honest_servers_have(self, windows: Int) -> Bool {
@@ -123,16 +126,12 @@ fn Simulation.deliver(edit self, envelope: Envelope) {
       edit owner = @owners[filing - 1]
       if owner.is_done() { return }
       alarm = owner.on_message(envelope.message, edit outbox)
-      if owner.is_done() {
-        @filers_waiting -= 1
-        @windows_needed = max(@windows_needed, owner.windows_needed())
-      }
-
       @set_alarm(filing, alarm)
     }
   }
 
   @post(envelope.to, outbox)
+  @pass_settled_filings()  // Only a message can make a place final, or add to a register.
 }
 
 // A silent liar gets no heartbeats. It can't ask for a decision that it missed, so it would work on
