@@ -1,10 +1,10 @@
 import cli
 import io
+import ./advice
 import ./argument { BadArgument }
 import ./audit { Rule }
 import ./command_line { read_options }
 import ./printout
-import ./scenario { default_grace }
 import ./simulation { Simulation }
 
 fn main() -> u8 {
@@ -43,24 +43,9 @@ fn conclude(run: Simulation, broken_rules: [Rule], only_awards: Bool) -> u8 {
     return io.report(4, "fair-filing: the audit found a broken rule")
   }
 
-  if not run.is_finished() {
-    return io.report(1, "fair-filing: gave up waiting; {advice(run)}")
+  if advice.what_to_try(run) is some(suggestion) {
+    return io.report(1, "fair-filing: gave up waiting; {suggestion}")
   }
 
   0
-}
-
-// What to try after a run has given up.
-fn advice(run: Simulation) -> LogLine {
-  scenario = run.scenario
-  farthest =
-    run.unsettled_filings().min_by(filing => (-scenario.distances.of_filer(filing), filing))
-  filing = farthest else panic("a run gave up with every filing settled")
-  distance = scenario.distances.of_filer(filing)
-  grace = default_grace(scenario.skew, scenario.max_delay) + 2 * distance
-  if distance > 0 and scenario.grace < grace {
-    "F{filing} is {distance} ms away, so try --grace {grace}"
-  } else {
-    "try more --patience or --grace, or less --loss"
-  }
 }
