@@ -1,4 +1,5 @@
-// The owner of one filing. It gathers stamps, signs their median and has that acknowledged.
+// The honest rules for making one filing: gather stamps, sign their median and have that
+// acknowledged. In the simulator, an `Owner` runs them, and may cheat.
 import ./ballot { Vote, is_certificate }
 import ./charter { Charter }
 import ./message { Message, Outbox }

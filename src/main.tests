@@ -1,8 +1,8 @@
+// The command's exit codes, and the helpers with which other tests run it.
+import server/scenarios { CommandResult, run_command }
 import ./options { scenario_of }
 
-// These tests run the real main on a simulated machine.
-import server/scenarios { CommandResult, run_command }
-
+// Lets the scene run the real main on a simulated machine, by `run_command`.
 pub fn with_tool(scene: fn()) { scenarios.run(main, autostart: false, scene) }
 
 // How the printout ends when all is well.

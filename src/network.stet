@@ -60,16 +60,11 @@ fn Network.distance_of(self, party: Party) -> Distance {
   }
 }
 
-// Heartbeats are just over a round trip apart, not counting distance. This skips to the last one
-// before `idle_until`, but never past another event, which might end the idleness.
+// Heartbeats are just over a round trip apart, not counting distance. This schedules the next one,
+// or skips to the last before `idle_until`.
 pub fn Network.schedule_heartbeat(edit self, take heartbeat: Event, idle_until: Int = 0) {
-  @schedule_heartbeat_before(min(idle_until, @queue.peek()?.time else idle_until), heartbeat)
-}
-
-// Skips to the last heartbeat before this time, whatever else happens first.
-pub fn Network.schedule_heartbeat_before(edit self, time: Int, take heartbeat: Event) {
   period = @heartbeat_period()
-  @schedule(@now + period * max((time - @now - 1) / period, 1), heartbeat)
+  @schedule(@now + period * max((idle_until - @now - 1) / period, 1), heartbeat)
 }
 
 pub fn Network.heartbeat_period(self) -> Int { 2 * @max_delay + 1 }
@@ -78,6 +73,8 @@ pub fn Network.schedule(edit self, time: Int, take event: Event) {
   @queue.push(Scheduled { time, serial: @next_serial, event }, is_sooner)
   @next_serial += 1
 }
+
+pub fn Network.next_event_time(self) -> Int? { @queue.peek()?.time }
 
 // Moves time on to the next event, unless that's after the deadline.
 pub fn Network.next_event(edit self, deadline: Int) -> Event? {

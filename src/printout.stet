@@ -14,7 +14,7 @@ pub fn describe(run: Simulation, broken_rules: [Rule]) -> Text {
   queue = Queue.of(register.entries())
   awards = run.scenario.awards(queue)
   awarded = if awards.is_empty() { "" } else { "{award_list(awards)}\n" }
-  "{setup(run)}\n{windows(run, register, queue)}{awarded}{verdict(run, broken_rules)}"
+  "{setup(run)}\n{windows(run, register, queue)}{awarded}{audit_report(run, broken_rules)}"
 }
 
 pub fn describe_awards(run: Simulation) -> Text {
@@ -118,7 +118,7 @@ fn win_summary(win: Win) -> Text {
   "{summary}, against {names(win.rivals.map(filing => Party.filer(filing)))}"
 }
 
-fn verdict(run: Simulation, broken_rules: [Rule]) -> Text {
+fn audit_report(run: Simulation, broken_rules: [Rule]) -> Text {
   var text = "Audit\n"
   has_subjects = run.scenario.filings.any(filing => filing.subject is not none)
   for rule in Rule.all {

@@ -13,6 +13,10 @@ import ./signing { Party, issue_key }
 
 const swap_repeats_played = 1000
 
+// Which of the seed's random streams each draws from. The options use stream 0.
+const network_stream = 1
+const liar_stream = 2
+
 pub type Simulation {
   pub readonly scenario: Scenario,
   pub readonly network: Network,
@@ -47,8 +51,8 @@ fn Simulation.play(edit self) {
 
 fn Simulation.new(scenario: Scenario) -> Simulation {
   charter = scenario.charter
-  var network =
-    Network(scenario.max_delay, scenario.loss, scenario.distances, random.stream(scenario.seed, 1))
+  network_rng = random.stream(scenario.seed, network_stream)
+  var network = Network(scenario.max_delay, scenario.loss, scenario.distances, network_rng)
   var servers = List<Server>(), owners = List<Owner>()
   for number in 1..=charter.servers {
     servers.push(Server(issue_key(:server(number)), charter, scenario.grace))
@@ -63,8 +67,8 @@ fn Simulation.new(scenario: Scenario) -> Simulation {
 
   cheats = scenario.cheats()
   favored = Set.of(cheats.keys())
-  liar =
-    Liar(issue_key(:server(scenario.liar)), scenario.lie, favored, random.stream(scenario.seed, 2))
+  liar_rng = random.stream(scenario.seed, liar_stream)
+  liar = Liar(issue_key(:server(scenario.liar)), scenario.lie, favored, liar_rng)
   doubles = Set.of(cheats.keys().filter(filing => cheats[filing] is :double))
   Simulation {
     scenario,
@@ -149,9 +153,9 @@ fn Simulation.beat_servers(edit self) {
   }
 }
 
-// This is in true time.
+// This is in true time. It's never past the next event, which might end the idleness.
 fn Simulation.servers_idle_until(self) -> Int {
-  var earliest = Int.max_value()
+  var earliest = @network.next_event_time() else Int.max_value()
   for i, server in @servers {
     if @is_silent(i + 1) { continue }
     earliest = min(earliest, server.idle_until(@clock(i + 1)) - @scenario.clock_offsets[i])
@@ -171,7 +175,7 @@ fn Simulation.beat_filer(edit self, filing: Int) {
   var outbox = Outbox {}
   @owners[filing - 1].on_heartbeat(edit outbox)
   @post(:filer(filing), outbox)
-  @network.schedule_heartbeat_before(@filer_idle_until(filing), :filer_heartbeat(filing))
+  @network.schedule_heartbeat(:filer_heartbeat(filing), @filer_idle_until(filing))
 }
 
 fn Simulation.set_alarm(edit self, filing: Int, alarm: Alarm?) {

@@ -160,7 +160,7 @@ test "honest stamps trail the distance, at first by at most skew and delay if no
   }
 }
 
-// The tests below use this to show that the races are close enough to catch a wrong verdict.
+// The next two tests show that the races are close enough to catch a wrong verdict.
 fn contests_with_favor(kind: Race) -> Set<(Verdict, Bool)> {
   Set.of(List.filled_by(40, seed => contests(race(kind, seed, :favor))).flat_map(each => each))
 }
@@ -175,7 +175,7 @@ test "lossy races have presumed wins by a filing that wasn't sent first" {
   expect outcomes.has((:presumed, true)) and outcomes.has((:presumed, false))
 }
 
-// A slow model of the awards, from the ticket's words.
+// A slow model of the rule for awards that README.md gives.
 fn model_win(scenario: Scenario, register: [Entry], subject: Subject) -> Win? {
   winner = try register.first_where(entry => entry.request.subject == subject)
   var rivals = List<Int>(), verdict = Verdict.clear

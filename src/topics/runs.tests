@@ -11,7 +11,7 @@ import ../scenario { Scenario }
 import ../simulation { Simulation }
 
 // Each thing that's drawn from a seed has a stream of its own, so that none follows from another.
-// The simulator uses the streams below 3.
+// Stream 0 is for the scenario itself, and the simulator has streams 1 and 2.
 pub type Draw =
   | wild_messages
   | long_waits
