@@ -100,7 +100,7 @@ pub proof fn clear_winner_was_sent_first(notary: Notary, server: Party, scenario
 // Each entry has a time that an honest server could have given.
 proof fn entries_are_timely(notary: Notary, server: Party, scenario: Scenario, windows: Int) {
   require notary.is_possible(), honest_stamps_are_on_time(notary, server, scenario)
-  claim every entry in entries_in(notary.servers[server].register.decisions, windows) {
+  claim every entry in notary.entries(server, windows) {
     is_on_time(Stamp { request: entry.request, time: entry.time }, scenario)
   }
 

@@ -5,7 +5,8 @@ import ./ballot { Vote }
 import ./charter { Charter }
 import ./filer { Filer, decides }
 import ./page { Page, comes_before }
-import ./position { Place, Position, is_between_honest_stamps }
+import ./position { Entry, Place, Position, is_between_honest_stamps }
+import ./register { entries_in }
 import ./safety { World, acknowledged_filing_is_kept, decided_times_are_fair, decisions_agree }
 import ./server { Server }
 import ./signing { Cosigned, Party, Signed }
@@ -77,11 +78,10 @@ pub proof fn registered_times_are_fair(notary: Notary, server: Party, window: In
   }
 }
 
-// An honest register's first pages, one after another.
-pub spec fn Notary.entries(self, server: Party, windows: Int) -> [Signed<Position>] {
-  if windows <= 0 { return [] }
-  earlier = @entries(server, windows - 1)
-  if @page(server, windows - 1) is some(page) { earlier + page.positions.value } else { earlier }
+// The entries in an honest server's first windows.
+pub spec fn Notary.entries(self, server: Party, windows: Int) -> [Entry] {
+  honest = @servers.get(server) else return []
+  entries_in(honest.register.decisions, windows)
 }
 
 // The whole register goes by time, and equal times go by filing number.
@@ -91,12 +91,10 @@ pub proof fn register_is_in_order(notary: Notary, server: Party, windows: Size) 
   require notary.is_possible()
 
   claim every j in 0..entries.size {
-    every i in 0..j { comes_before(entries[i].statement, entries[j].statement) }
+    every i in 0..j { comes_before(entries[i].place(), entries[j].place()) }
   }
 
-  claim every entry in entries {
-    entry.statement.time < windows * notary.charter.window_length
-  }
+  claim every entry in entries { entry.time < windows * notary.charter.window_length }
 
   if windows > 0 {
     register_is_in_order(notary, server, windows - 1)
@@ -130,8 +128,8 @@ pub proof fn filing_is_entered_once(notary: Notary, filer: Filer, server: Party,
 
   claim every j in 0..entries.size {
     every i in 0..j {
-      entries[i].statement.request.filing != filer.request.filing
-        or entries[j].statement.request.filing != filer.request.filing
+      entries[i].request.filing != filer.request.filing
+        or entries[j].request.filing != filer.request.filing
     }
   }
 
@@ -149,9 +147,8 @@ pub proof fn filing_is_where_its_filer_asks(
 ) {
   require notary.is_possible(), notary.has_honest_filer(filer)
   claim every entry in notary.entries(server, windows) {
-    if entry.statement.request.filing == filer.request.filing {
-      filer.current_place() == entry.statement.place()
-        and entry.statement.request.subject == filer.request.subject
+    if entry.request.filing == filer.request.filing {
+      filer.current_place() == entry.place() and entry.request.subject == filer.request.subject
     }
   }
 

@@ -7,11 +7,11 @@ import ./signing { Signed }
 pub type Page { pub readonly positions: Frozen<List<Signed<Position>>> }
   // Earlier times come first, equal times go by filing number, and no place is there twice.
   claim every i in 1..@positions.size {
-    comes_before(@positions[i - 1].statement, @positions[i].statement)
+    comes_before(@positions[i - 1].statement.place(), @positions[i].statement.place())
   }
 
-pub spec fn comes_before(a: Position, b: Position) -> Bool {
-  a.time < b.time or (a.time == b.time and a.request.filing < b.request.filing)
+pub spec fn comes_before(a: Place, b: Place) -> Bool {
+  a.time < b.time or (a.time == b.time and a.filing < b.filing)
 }
 
 pub fn Page.of(positions: [Signed<Position>]) -> Page {

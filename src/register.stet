@@ -35,11 +35,13 @@ pub fn Register.entries(self) -> List<Entry> {
   entries
 }
 
-// The entries in the first windows.
+// A register's first pages, one after another, as far as it has them. The theorems on order in
+// `guarantees` and those on awards in `contests` are all about this list.
 pub spec fn entries_in(decisions: [Cosigned<Vote>], windows: Int) -> [Entry] {
-  votes = decisions.get(windows - 1) else return []
-  entries_in(decisions, windows - 1)
-    + votes.statement.page.positions.map(signed => Entry.of(signed.statement))
+  if windows <= 0 { return [] }
+  earlier = entries_in(decisions, windows - 1)
+  votes = decisions.get(windows - 1) else return earlier
+  earlier + votes.statement.page.positions.map(signed => Entry.of(signed.statement))
 }
 
 // Returns false if the votes decide nothing, or their window is already decided.
