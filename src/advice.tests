@@ -2,7 +2,7 @@ import random
 import server/scenarios { CommandResult, run_command }
 import ./main { with_tool }
 import ./options { scenario_of }
-import ./owner { Owner }
+import ./owner { Owner, final_places }
 
 const general_advice =
   "fair-filing: gave up waiting; try more --patience or --grace, or less --loss\n"
@@ -68,7 +68,7 @@ test "a receipt doesn't settle a filing that isn't in the registers yet" with sc
 
 fn model_is_settled(run: Simulation, owner: Owner) -> Bool {
   owner.is_done() and run.honest_registers().all(register => {
-    owner.final_places().all(place => register.entries().any(entry => entry.place() == place))
+    final_places(owner).all(place => register.entries().any(entry => entry.place() == place))
   })
 }
 

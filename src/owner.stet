@@ -75,10 +75,6 @@ fn Owner.filers(self) -> List<Filer> {
   [@filer]
 }
 
-pub fn Owner.final_places(self) -> List<Place> {
-  @filers().filter_map(filer => filer.final_place())
-}
-
 // How many windows a register needs, to hold its final places. The simulator asks this after each
 // message, so it builds no list.
 pub fn Owner.windows_needed(self) -> Int {

@@ -10,6 +10,11 @@ fn cheating(cheat: Cheat, distance: Distance = 0) -> Owner {
   Owner(filer_key(7), four, Filing { sent_at: 0, subject: "lot7", cheat }, 5, distance)
 }
 
+// One for each time that it has filed and been given a place.
+pub fn final_places(owner: Owner) -> List<Place> {
+  owner.filers().filter_map(filer => filer.final_place())
+}
+
 fn Owner.replies(edit self, messages: [Message]) -> List<Message> {
   var outbox = Outbox {}
   for message in messages { _ = @on_message(message, edit outbox) }
@@ -140,7 +145,7 @@ test "a double files once more as soon as its place is final, and keeps both rec
   time = each(15, 20, 25)
   var owner = double_stamped_again_at(time)
   expect owner.replies(acknowledgments(time, [2, 3, 4])).is_empty()
-  expect owner.is_done() and owner.final_places().map(place => place.time) == [20, time]
+  expect owner.is_done() and final_places(owner).map(place => place.time) == [20, time]
   expect owner.receipt_signers(first_request, 20) == [1, 2, 3]
   expect owner.receipt_signers(second_request, time) == [2, 3, 4]
 }

@@ -5,6 +5,7 @@ import ../filing { Filing }
 import ../fixtures { far, four }
 import ../liar { Lie }
 import ../main { clean_audit, with_tool }
+import ../owner { final_places }
 import ../position { Position }
 import ../queue { Queue }
 import ../scenario { Scenario }
@@ -26,10 +27,10 @@ test "among cheats, every filing has one number, its own subject and the places 
   simulation = run(scenario)
   expect_clean_finish(simulation)
   for index, owner in simulation.owners {
-    expect owner.final_places().size == if scenario.filings[index].cheat == :double { 2 } else { 1 }
+    expect final_places(owner).size == if scenario.filings[index].cheat == :double { 2 } else { 1 }
   }
 
-  told = Set.of(simulation.owners.flat_map(owner => owner.final_places()))
+  told = Set.of(simulation.owners.flat_map(owner => final_places(owner)))
   for register in simulation.honest_registers() {
     entries = register.entries()
     queue = Queue.of(entries)
@@ -148,7 +149,7 @@ test "a double's second filing can come before its first, or at the same time" {
     scenario = Scenario { ..steady([]), filings, clock_offsets: [0, 20, 12, 16], lie: :mixed, seed }
     simulation = run(scenario)
     expect_clean_finish(simulation)
-    [first, second] = simulation.owners[0].final_places() else panic("it didn't file twice")
+    [first, second] = final_places(simulation.owners[0]) else panic("it didn't file twice")
     orders.add((second.time - first.time).sign())
 
     entries = simulation.honest_registers()[0].entries()

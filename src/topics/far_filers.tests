@@ -4,6 +4,7 @@ import ../filing { Filing }
 import ../fixtures { far }
 import ../liar { Lie }
 import ../main { clean_audit, with_tool }
+import ../owner { final_places }
 import ../scenario { Scenario }
 import ../simulation { run }
 import ./runs { contested, pages_in, places_in, scattered, steady }
@@ -74,7 +75,7 @@ test "far filers on a rough network have fair times and keep their places, if th
   expect simulation.broken_rules().is_empty()
   for register in simulation.honest_registers() {
     pages = places_in(register)
-    for place in simulation.owners.flat_map(owner => owner.final_places()) {
+    for place in simulation.owners.flat_map(owner => final_places(owner)) {
       page = pages.get(simulation.scenario.charter.window_of(place.time)) else continue
       expect page.has(place)
     }
